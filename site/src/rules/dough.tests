@@ -1,58 +1,7 @@
 import math { pi }
 import random
-import ./move { Fold }
 import ./point { middle }
-
-fn dab(at: Point, dye: Dye?, radius: F64 = 44.0) -> Move { :spread(Spread { at, radius, dye }) }
-
-fn drag(from: Point, angle: F64, steps: Size) -> List<Move> {
-  List.filled_by(steps, step => {
-    start = from.around(8.0 * F64(step), angle)
-    Move.fold(Fold {
-      from: start,
-      to: start.around(8.0, angle),
-      grip: 1.0,
-      width: 22.0,
-      reach: 260.0,
-    })
-  })
-}
-
-fn somewhere(edit rng: random.Rng) -> Point {
-  middle.around(300.0 * rng.float().sqrt(), 2.0 * pi * rng.float())
-}
-
-// Each turn is a dab, a drag and a thump.
-fn random_turns(edit rng: random.Rng, count: Int) -> List<Move> {
-  var moves = List<Move>()
-  for _ in 0..count {
-    (start, angle) = (somewhere(edit rng), 2.0 * pi * rng.float())
-    moves.push(dab(start, rng.choice(Dye.all)))
-    moves.append(drag(start, angle, 20))
-    moves.push(dab(start.around(160.0, angle), none, radius: 25.0))
-  }
-
-  moves
-}
-
-// A slow model with no outlines. It follows a speck from each patch through all the later moves.
-fn follow_specks(edit rng: random.Rng, moves: [Move]) -> List<(Point, Dye?)> {
-  var specks = List<(Point, Dye?)>()
-  for move in moves {
-    for edit speck in specks { speck.0 = move.carry(speck.0) }
-    :spread(patch) = move else continue
-    for _ in 0..20 {
-      specks.push(
-        (
-          patch.at.around(patch.radius * 0.9 * rng.float().sqrt(), 2.0 * pi * rng.float()),
-          patch.dye,
-        )
-      )
-    }
-  }
-
-  specks
-}
+import ./samples { dab, drag, follow_specks, random_turns }
 
 test "a thump spreads a dab into a ring" {
   dough = Dough().after_all([dab(middle, :pepper, radius: 40.0), dab(middle, none, radius: 30.0)])

@@ -47,6 +47,16 @@ pub fn Outline.area(self) -> F64 {
   total
 }
 
+pub fn Outline.length(self) -> F64 {
+  var total = 0.0, from = @points.last() else return 0.0
+  for to in @points {
+    total += from.distance(to)
+    from = to
+  }
+
+  total
+}
+
 // How many times the outline goes clockwise round a spot.
 pub fn Outline.windings(self, spot: Point) -> Int {
   if not @comes_within(0.0, spot) { return 0 }
