@@ -26,7 +26,7 @@ pub fn Dough.after(self, move: Move) -> Dough {
   Dough { layers: @layers.map(layer => layer.after(move)) }
 }
 
-pub fn Dough.after_all(self, moves: [Move]) -> Dough {
+pub fn Dough.after_all(take self, moves: [Move]) -> Dough {
   var dough = self
   for move in moves { dough = dough.after(move) }
   dough

@@ -5,7 +5,7 @@ pub const top = 1000
 pub type Height = Int where 0 <= it <= top
 
 // There's room for a hand under the pestle at this height.
-pub const clearance = 600
+pub const clearance = 800
 
 // These are in heights a millisecond, so a swing takes 200 ms and a lift takes 250.
 const fall_speed = 5

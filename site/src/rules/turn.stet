@@ -66,10 +66,17 @@ pub fn Turn.drag(edit self, to: Point) {
   @hand = to
 }
 
-pub fn Turn.land(edit self) {
+pub fn Turn.land(edit self) -> ignorable Step {
+  // Whatever the shape, the thump opens plain fufu at the very spot that the hand left.
+  claim any move in result.moves {
+    move is :spread(patch) and patch.dye is none and identical(patch.at, old @hand)
+  }
+
   moves = if @shape() == :rose { @rose_moves() } else { [@patch(@hand, thump_radius, none)] }
-  @steps.push(Step { hand: @hand, moves })
+  thump = Step { hand: @hand, moves }
+  @steps.push(thump)
   @has_landed = true
+  thump
 }
 
 pub fn Turn.shape(self) -> Shape {
@@ -81,6 +88,11 @@ pub fn Turn.shape(self) -> Shape {
   if @strides > longest_tuck { return :feather }
   if @beat > 0 and (is_tap or @is_at_last_thump()) { return :rose }
   if is_tap { :ring } else { :petal }
+}
+
+// Later beats on the same spot only add to the rose that's there.
+pub fn Turn.starts_rose(self) -> Bool {
+  @shape() == :rose and (@beat == 1 or not @is_at_last_thump())
 }
 
 pub fn Turn.scale(self) -> F64 { @dab.helping.scale }

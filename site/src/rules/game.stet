@@ -1,0 +1,195 @@
+// The whole match: whose turn it is, the picture, and the pictures that came before it.
+import ./pestle { Pestle }
+import ./picture { Picture }
+import ./point { Point, mound_radius }
+import ./rhythm { Rhythm }
+import ./turn { Dab, Turn }
+
+pub const most_undos = 100
+
+// A rally ends when the bowl has stood idle for this long. Lingering in it never ends one.
+const rally_pause_ms = 4000
+
+pub type Game {
+  pub readonly pestle: Pestle = Pestle(),
+  pub readonly picture: Picture,
+  pub readonly past: List<Picture> = [],
+  pub readonly undone: List<Picture> = [],
+  pub readonly rally: Int = 0,
+  // Only one hand folds at a time. Any others just rest in the bowl, and the pestle waits for them.
+  pub readonly folding_hand: Int? = none,
+  rhythm: Rhythm = Rhythm(),
+  now_ms: Size = 0,
+  idle_ms: Size = 0,
+}
+  claim @folding_hand is not some(id) or (@pestle.hands.has(id) and @picture.turn is not none)
+
+pub fn Game.new(take picture: Picture = Picture {}) -> Game { Game { picture } }
+
+// A hand that strays onto the mortar still has hold of the dough's edge.
+pub fn on_dough(at: Point) -> Point { at.kept_within(mound_radius - 15.0) }
+
+// A hand goes into the bowl. Returns true if that begins a turn.
+pub fn Game.press(edit self, id: Int, at: Point, dab: Dab) -> ignorable Bool {
+  claim @pestle.hands.has(id) and every other in old @pestle.hands { @pestle.hands.has(other) }
+  claim @pestle.height >= old @pestle.height
+  claim result == (old @folding_hand is none or old @folding_hand == id)
+  claim if result { is_remembered(old self, self) } else { has_same_pictures(old self, self) }
+
+  @pestle.hand_in(id)
+  if @folding_hand is some(other) and other != id { return false }
+
+  // The pestle follows the hand, so it gives up any thump that it owed the last turn.
+  @pestle.call_off()
+  @rhythm.hear(@now_ms)
+  @remember()
+  @picture.begin(Turn(dab, on_dough(at), @rhythm.beat, @picture.last_thump()))
+  @folding_hand = id
+  true
+}
+
+pub fn Game.drag(edit self, id: Int, to: Point) {
+  claim identical(self, Game { ..old self, picture: @picture })
+  claim if @folding_hand == id {
+    identical(@picture.hand(), some(on_dough(to)))
+  } else {
+    identical(self, old self)
+  }
+
+  if @folding_hand == id { @picture.drag(on_dough(to)) }
+}
+
+// A hand lets go and leaves the bowl. If it was folding, it's now the pestle's turn.
+pub fn Game.release(edit self, id: Int) {
+  claim if old @folding_hand == id { @pestle.is_due }
+  claim every other in old @pestle.hands { @pestle.hands.has(other) == (other != id) }
+  claim @pestle.height == old @pestle.height and has_same_pictures(old self, self)
+
+  if @folding_hand == id { @pestle.call() }
+  @remove_hand(id)
+}
+
+// The page can no longer follow a hand, which may not have let go. So no thump is called for.
+pub fn Game.interrupt(edit self, id: Int) {
+  claim if old @pestle.hands.has(id) { not @pestle.is_due }
+  claim every other in old @pestle.hands { @pestle.hands.has(other) == (other != id) }
+  claim @pestle.height == old @pestle.height and has_same_pictures(old self, self)
+
+  if @pestle.hands.has(id) { @pestle.call_off() }
+  @remove_hand(id)
+}
+
+// Lets time pass, and returns true if the pestle has just landed.
+pub fn Game.tick(edit self, ms: Size) -> ignorable Bool {
+  claim if old @pestle.sees_hand() { not result and @pestle.height >= old @pestle.height }
+  claim if old @pestle.sees_hand() { @rally == old @rally }
+  claim result or identical(@picture, old @picture)
+  claim identical(@picture.hand(), old @picture.hand()) and @pestle.hands == old @pestle.hands
+  claim identical(@past, old @past) and identical(@undone, old @undone)
+
+  @now_ms += ms
+  @idle_ms = if @pestle.sees_hand() or @pestle.is_due { 0 } else { @idle_ms + ms }
+  if @idle_ms >= rally_pause_ms { @rally = 0 }
+  if not @pestle.swing(ms) { return false }
+  @rally += 1
+  @picture.thump(@rally)
+  true
+}
+
+pub fn Game.can_undo(self) -> Bool { not @pestle.sees_hand() and not @past.is_empty() }
+
+pub fn Game.can_redo(self) -> Bool { not @pestle.sees_hand() and not @undone.is_empty() }
+
+pub fn Game.can_clear(self) -> Bool { not @pestle.sees_hand() and @picture.tally.turns > 0 }
+
+pub fn Game.undo(edit self) -> ignorable Bool {
+  claim result == (old @pestle.hands.is_empty() and old @past.size > 0)
+  claim if result { is_one_back(old self, self) } else { identical(self, old self) }
+  claim if result { not @pestle.is_due }
+
+  if not @can_undo() { return false }
+  @stop_play()
+  earlier = @past.pop() else panic("there's a picture to go back to")
+  @undone.push(replace(edit @picture, earlier))
+  true
+}
+
+pub fn Game.redo(edit self) -> ignorable Bool {
+  claim result == (old @pestle.hands.is_empty() and old @undone.size > 0)
+  claim if result { is_one_back(self, old self) } else { identical(self, old self) }
+
+  if not @can_redo() { return false }
+  @stop_play()
+  later = @undone.pop() else panic("there's a picture to go forward to")
+  @past.push(replace(edit @picture, later))
+  true
+}
+
+// Brings out a fresh mound, which can be undone like a turn.
+pub fn Game.clear(edit self) -> ignorable Bool {
+  claim if result { is_remembered(old self, self) } else { identical(self, old self) }
+  claim if old @pestle.sees_hand() { not result }
+
+  if not @can_clear() { return false }
+  @stop_play()
+  @remember()
+  @picture = Picture {}
+  true
+}
+
+fn Game.remove_hand(edit self, id: Int) {
+  if @folding_hand == id { @folding_hand = none }
+  @pestle.hand_out(id)
+}
+
+fn Game.remember(edit self) {
+  if @past.size >= most_undos { _ = @past.remove(0) }
+  @past.push(@picture)
+  @undone.clear()
+}
+
+fn Game.stop_play(edit self) {
+  @pestle.call_off()
+  @rhythm = Rhythm()
+  @rally = 0
+}
+
+// From any point in a match, a turn of any length can be undone, bit for bit.
+// Each point of the path comes with the time that the hand lingers there. Only the prover uses
+// this.
+pub fn turn_undone(start: Game, dab: Dab, at: Point, path: [(Point, Size)], ms: Size) -> Picture {
+  claim if start.pestle.hands.is_empty() { identical(result, start.picture) }
+
+  var game = start
+  game.press(1, at, dab)
+  for (to, pause_ms) in path {
+    invariant if start.pestle.hands.is_empty() {
+      game.pestle.hands == [1] and is_remembered(start, game)
+    }
+
+    game.drag(1, to)
+    game.tick(pause_ms)
+  }
+
+  game.release(1)
+  game.tick(ms)
+  game.undo()
+  game.picture
+}
+
+spec fn has_same_pictures(before: Game, after: Game) -> Bool {
+  identical(after.picture, before.picture)
+    and identical(after.past, before.past)
+    and identical(after.undone, before.undone)
+}
+
+// The picture has joined the past, which loses only its oldest picture, and only if it's full.
+spec fn is_remembered(before: Game, after: Game) -> Bool {
+  kept = if before.past.size < most_undos { before.past[..] } else { before.past[1..] }
+  identical(after.past[..], kept + [before.picture])
+}
+
+spec fn is_one_back(later: Game, earlier: Game) -> Bool {
+  identical(later.past, earlier.past + [earlier.picture])
+    and identical(earlier.undone, later.undone + [later.picture])
+}

@@ -1,0 +1,120 @@
+import ./picture { Tally }
+import ./point { middle }
+
+const red = Dab { dye: :pepper }
+
+// A whole turn, which takes `ms` from this press to the next.
+fn play(edit game: Game, from: Point, to: Point, ms: Size = 2000) {
+  game.press(1, from, red)
+  game.drag(1, to)
+  game.release(1)
+  game.tick(200)
+  game.tick(ms - 200)
+}
+
+test "the thump lands where the hand let go, and not where it went in" {
+  var game = Game()
+  game.press(1, middle, red)
+  game.drag(1, Point(100.0, 0.0))
+  expect not game.tick(3_600_000)
+  expect game.picture.dough.dye_at(Point(100.0, 0.0)) == :pepper
+  game.release(1)
+  expect game.tick(200)
+  expect game.picture.dough.dye_at(Point(100.0, 0.0)) is none
+  expect game.picture.dough.dye_at(Point(100.0, 30.0)) == :pepper
+}
+
+test "a second hand holds up the pestle, but doesn't fold" {
+  var game = Game()
+  game.press(1, middle, red)
+  dabbed = game.picture
+  expect not game.press(2, Point(200.0, 0.0), red)
+  game.drag(2, middle)
+  game.release(1)
+  expect not game.tick(60_000) and game.picture == dabbed
+  game.release(2)
+  expect game.tick(200)
+}
+
+test "a hand that's dragged off the dough stays at its edge" {
+  var game = Game()
+  play(edit game, Point(400.0, 0.0), Point(9000.0, 0.0))
+  expect game.picture.last_thump() is some(spot) and spot.distance(Point(485.0, 0.0)) < 0.001
+}
+
+test "a rally survives lingering, and ends after four idle seconds" {
+  var game = Game()
+  play(edit game, middle, middle, ms: 4199)
+  game.press(1, middle, red)
+  game.tick(60_000)
+  game.release(1)
+  game.tick(200)
+  expect game.rally == 2
+  game.tick(4000)
+  expect game.rally == 0 and game.picture.tally.best_rally == 2
+}
+
+test "the tally counts each shape, and a rose only once" {
+  var game = Game()
+  play(edit game, middle, Point(100.0, 0.0))
+  play(edit game, middle, Point(0.0, 100.0))
+  play(edit game, middle, Point(-300.0, 0.0), ms: 9000)
+  for _ in 0..5 { play(edit game, middle, middle, ms: 500) }
+  expect game.picture.tally
+    == Tally { turns: 8, thumps: 8, petals: 2, feathers: 1, roses: 1, best_rally: 5 }
+}
+
+test "undo reaches back a hundred turns" {
+  var game = Game()
+  for _ in 0..103 {
+    game.press(1, middle, Dab { dye: none })
+    game.release(1)
+  }
+
+  while game.undo() {}
+  expect game.picture.tally.turns == 3
+}
+
+type Hand = Int where 1 <= it <= 3
+type Place = Int where -2 <= it <= 2
+
+type Input =
+  | press(Hand, Place)
+  | drag(Hand, Place)
+  | release(Hand)
+  | release_all
+  | interrupt(Hand)
+  | tick(u8)
+  | undo
+  | clear
+
+test "however three hands mix things up, none is thumped and each undo is exact" (
+  inputs: List<Input>,
+) {
+  var game = Game(), hands = Set<Int>(), snapshots = List<Picture>()
+  for input in inputs {
+    before = game.picture
+    match input {
+      :press(id, place) => {
+        _ = hands.add(id)
+        if game.press(id, Point(F64(place) * 40.0, 0.0), red) { snapshots.push(before) }
+      }
+      :drag(id, place) => game.drag(id, Point(0.0, F64(place) * 40.0))
+      :release(id) => {
+        _ = hands.swap_remove(id)
+        game.release(id)
+      }
+      :release_all => {
+        for id in hands { game.release(id) }
+        hands.clear()
+      }
+      :interrupt(id) => {
+        _ = hands.swap_remove(id)
+        game.interrupt(id)
+      }
+      :tick(ms) => if game.tick(Int(ms) * 10) { expect hands.is_empty() }
+      :undo => if game.undo() { expect snapshots.pop() == game.picture }
+      :clear => if game.clear() { snapshots.push(before) }
+    }
+  }
+}

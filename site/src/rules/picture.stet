@@ -1,0 +1,57 @@
+// Everything that undo takes back: the dough, the turn that last shaped it, and the match figures.
+import ./dough { Dough }
+import ./knead { kneaded }
+import ./point { Point }
+import ./turn { Step, Turn }
+
+pub data Tally {
+  turns: Int = 0,
+  thumps: Int = 0,
+  petals: Int = 0,
+  feathers: Int = 0,
+  roses: Int = 0,
+  best_rally: Int = 0,
+}
+
+pub data Picture { dough: Dough = Dough(), turn: Turn? = none, tally: Tally = Tally {} }
+
+pub fn after_step(take dough: Dough, step: Step) -> Dough { kneaded(dough.after_all(step.moves)) }
+
+// Where the hand is, or last was.
+pub fn Picture.hand(self) -> Point? { @turn?.hand }
+
+pub fn Picture.last_thump(self) -> Point? {
+  if @turn is some(turn) and turn.has_landed { turn.hand } else { none }
+}
+
+pub fn Picture.begin(edit self, take turn: Turn) {
+  for step in turn.steps { @dough = after_step(@dough, step) }
+  @turn = turn
+  @tally.turns += 1
+}
+
+pub fn Picture.drag(edit self, to: Point) {
+  if edit @turn is some(turn) {
+    done = turn.steps.size
+    turn.drag(to)
+    for step in turn.steps[done..] { @dough = after_step(@dough, step) }
+  }
+}
+
+pub fn Picture.thump(edit self, rally: Int) {
+  if edit @turn is some(turn) {
+    @dough = after_step(@dough, turn.land())
+    @tally.add_thump(turn, rally)
+  }
+}
+
+fn Tally.add_thump(edit self, turn: Turn, rally: Int) {
+  @thumps += 1
+  @best_rally = max(@best_rally, rally)
+  match turn.shape() {
+    :petal => @petals += 1
+    :feather => @feathers += 1
+    :rose if turn.starts_rose() => @roses += 1
+    else => {}
+  }
+}
