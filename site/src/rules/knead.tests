@@ -1,5 +1,4 @@
 import random
-import ./dye { Dye }
 import ./move { Move }
 import ./point { middle }
 import ./samples { dab, drag, follow_specks, random_turns }

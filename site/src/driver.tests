@@ -1,0 +1,43 @@
+// Plays the page as a person would, in the dough's own units, and reads its canvases back.
+import test_tabs { BrowserTab, css, open_tab, wait }
+
+pub const fufu = "#f8f1de"
+pub const sobolo = "#b0174f"
+
+pub fn bowl() -> Text { css("#bowl") }
+
+pub fn open_match() -> BrowserTab {
+  tab = open_tab("/")
+  tab.set_frame_rate(20)
+  wait(200ms)
+  tab
+}
+
+// Converts a distance from the middle of the mortar to pixels from the stage's edge.
+pub fn pixels(tab: BrowserTab, units: F64) -> F64 {
+  (units / 1260.0 + 0.5) * tab.bounding_box(bowl()).width
+}
+
+pub fn point(tab: BrowserTab, x: F64, y: F64) {
+  tab.point_at(bowl(), pixels(tab, x), pixels(tab, y))
+}
+
+pub fn hold(tab: BrowserTab, x: F64, y: F64) {
+  point(tab, x, y)
+  tab.pointer_down()
+}
+
+// Folds, lets go and waits for the thump to finish spreading.
+pub fn fold(tab: BrowserTab, x: F64, y: F64, to_x: F64, to_y: F64) {
+  hold(tab, x, y)
+  point(tab, to_x, to_y)
+  tab.pointer_up()
+  wait(600ms)
+}
+
+pub fn tap(tab: BrowserTab, x: F64, y: F64) { fold(tab, x, y, x, y) }
+
+pub fn color(tab: BrowserTab, x: F64, y: F64) -> Text {
+  pixel = tab.color_at(css("#dough"), pixels(tab, x), pixels(tab, y))
+  "#{pixel.r.hex(2)}{pixel.g.hex(2)}{pixel.b.hex(2)}"
+}
