@@ -32,12 +32,14 @@ body {
 main {
   display: grid;
   grid-template:
-    "masthead screen side" auto
-    "kit screen side" 1fr
-    / 14rem minmax(0, max(100dvh - 2.5rem, 30rem)) minmax(16rem, 21rem);
+    "masthead screen side" 6.3rem
+    "kit screen side" auto
+    / 13rem minmax(0, max(100dvh - 2.5rem, 30rem)) clamp(16rem, 22vw, 23rem);
   gap: 1rem 1.1rem;
   place-content: center;
-  max-width: none;
+  min-height: 100dvh;
+  color: inherit;
+  background: none;
   padding: 1.4rem 1.1rem 1.1rem;
 }
 
@@ -74,6 +76,7 @@ h1 em { display: block; color: var(--gold) }
     grid-template: "masthead" "screen" "kit" "side" / minmax(0, max(88dvh, 20rem));
     padding: 1.1rem 0.6rem;
     gap: 0.8rem;
+    align-content: start;
   }
 
   h1 { font-size: 1.9rem }

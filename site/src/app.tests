@@ -1,5 +1,5 @@
 import test_tabs { wait }
-import ./driver { bowl, color, fufu, hold, open_match, pixels, point, sobolo }
+import ./driver { bowl, color, fufu, hold, is_covered, open_match, pixels, point, sobolo }
 
 with test_tabs
 
@@ -41,4 +41,26 @@ test "a right click isn't a turn" {
   tab.right_click(bowl())
   wait(600ms)
   expect color(tab, 35.0, 0.0) == fufu
+}
+
+test "the pestle is drawn where it lands, and is out of the mortar as soon as a hand is in" {
+  tab = open_match()
+  hold(tab, -200.0, 100.0)
+  tab.pointer_up()
+  wait(240ms)
+  expect is_covered(tab, -200.0, 100.0) and not is_covered(tab, 480.0, -470.0)
+  hold(tab, 200.0, 200.0)
+  wait(60ms)
+  expect not is_covered(tab, -200.0, 100.0) and is_covered(tab, 480.0, -470.0)
+  expect is_covered(tab, 200.0, 200.0)
+}
+
+test "a press on the grass does nothing until it slides into the mortar" {
+  tab = open_match()
+  hold(tab, -610.0, 0.0)
+  wait(300ms)
+  expect color(tab, -480.0, 0.0) == fufu
+  point(tab, -400.0, 0.0)
+  wait(300ms)
+  expect color(tab, -400.0, 0.0) == sobolo
 }

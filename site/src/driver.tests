@@ -41,3 +41,8 @@ pub fn color(tab: BrowserTab, x: F64, y: F64) -> Text {
   pixel = tab.color_at(css("#dough"), pixels(tab, x), pixels(tab, y))
   "#{pixel.r.hex(2)}{pixel.g.hex(2)}{pixel.b.hex(2)}"
 }
+
+// Whether something solid, which is the pestle or a fingertip, is drawn over this spot.
+pub fn is_covered(tab: BrowserTab, x: F64, y: F64) -> Bool {
+  tab.color_at(css("#players"), pixels(tab, x), pixels(tab, y)).a == 255
+}

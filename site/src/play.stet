@@ -2,24 +2,30 @@
 import ./rules/dough { Dough }
 import ./rules/game { Game }
 import ./rules/point { Point }
+import ./rules/swell { Swell }
 import ./rules/turn { Dab }
 
 pub var game = Game()
 pub var dab = Dab { dye: :sobolo }
+pub var ms_since_thump = 0
+var swell: Swell? = none
 
 // This goes up whenever the dough needs painting again.
 pub var revision = 0
 
-pub fn shown_dough() -> Dough { @game.picture.dough }
+pub fn shown_dough() -> Dough { @swell?.dough() else @game.picture.dough }
 
 pub fn press(id: Int, at: Point) {
-  if @game.press(id, at, @dab) { @revision += 1 }
+  before = @game.picture.dough
+  if not @game.press(id, at, @dab) { return }
+  swell_from(before, 120)
 }
 
 pub fn drag(id: Int, to: Point) {
   if @game.folding_hand != id { return }
+  steps = @game.picture.turn?.steps.size
   @game.drag(id, to)
-  @revision += 1
+  if @game.picture.turn?.steps.size != steps { cut_to_picture() }
 }
 
 pub fn release(id: Int) { @game.release(id) }
@@ -27,5 +33,28 @@ pub fn release(id: Int) { @game.release(id) }
 pub fn interrupt(id: Int) { @game.interrupt(id) }
 
 pub fn advance(ms: Size) {
-  if @game.tick(ms) { @revision += 1 }
+  @ms_since_thump += ms
+  advance_swell(ms)
+  before = @game.picture.dough
+  if @game.tick(ms) {
+    @ms_since_thump = 0
+    swell_from(before, 300)
+  }
+}
+
+fn cut_to_picture() {
+  @swell = none
+  @revision += 1
+}
+
+fn swell_from(before: Dough, length_ms: Size) {
+  cut_to_picture()
+  step = @game.picture.turn?.steps.last() else return
+  @swell = Swell { before, step, length_ms }
+}
+
+fn advance_swell(ms: Size) {
+  if edit @swell is some(swell) { swell.age_ms += ms } else { return }
+  @revision += 1
+  if @swell?.is_over() == true { @swell = none }
 }

@@ -10,3 +10,6 @@ pub table Dye | label: Str   | color: Literal {
   purple_yam  | "Purple yam" | "#7d4bb0"
   shito       | "Shito"      | "#3a2018"
 }
+
+// Water leaves no mark, but is shown in this colour.
+pub const water_color: Literal = "#9fd3e6"

@@ -35,6 +35,15 @@ pub fn Move.reach(self) -> F64 {
   }
 }
 
+// The move when only a share of it has happened.
+pub fn Move.part(self, share: F64) -> Move {
+  match self {
+    :spread(spread) => :spread(Spread { ..spread, radius: spread.radius * share })
+    :fold(fold) => :fold(Fold { ..fold, to: fold.from.toward(fold.to, share) })
+    :bloom(bloom) => :bloom(Bloom { ..bloom, strength: bloom.strength * share })
+  }
+}
+
 pub fn Move.carry(self, speck: Point) -> Point {
   match self {
     :spread(spread) => spread.carry(speck)

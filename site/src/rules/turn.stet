@@ -13,6 +13,8 @@ pub table Helping | label: Str | scale: F64 {
 // With no dye, the hand is only wet, and folds what's already there.
 pub data Dab { dye: Dye?, helping: Helping = :spoon }
 
+pub fn Dab.radius(self) -> F64 { dab_radius * @helping.scale }
+
 pub type Shape = ring | petal | feather | rose | swirl
 
 // The moves that happen at one moment: the dab, a stride of the hand, or the thump.
@@ -147,6 +149,6 @@ fn Turn.rose_moves(self) -> List<Move> {
   }
 
   moves.extend([@patch(@hand, 6.0, none), @patch(@hand, 16.0, @dab.dye), @patch(@hand, 10.0, none)])
-  moves.push(:bloom(Bloom { at: @hand, reach: 250.0 * @scale() }))
+  moves.push(:bloom(Bloom { at: @hand, reach: 220.0 * @scale() }))
   moves
 }

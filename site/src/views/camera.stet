@@ -1,0 +1,78 @@
+// The overhead camera. It has a stack of canvases, so that each is only painted when it has to be.
+import browser
+import ../art/bowl { paint_dough, paint_mortar }
+import ../art/pen { Pen, start_over }
+import ../art/players { paint_aim, paint_dent, paint_hand, paint_pestle }
+import ../hands
+import ../play
+import ../rules/dye { water_color }
+import ../rules/point { middle }
+
+// The camera sees this many of the dough's units across.
+pub const span = 1260.0
+
+const dent_ms = 1100
+
+// Runs the match's clock and paints each frame, for as long as the stage is there.
+pub fn film() {
+  (dough, mortar, players) = (pen_of("#dough"), pen_of("#mortar"), pen_of("#players"))
+  var painted = -1
+  var last_ms = await next_frame_ms()
+  loop {
+    now_ms = await next_frame_ms()
+    play.advance(max(now_ms - last_ms, 0))
+    last_ms = now_ms
+    if refit(mortar) {
+      start_over(mortar, span)
+      paint_mortar(mortar)
+    }
+
+    if refit(dough) or painted != play.revision {
+      start_over(dough, span)
+      paint_dough(dough, play.shown_dough())
+      painted = play.revision
+    }
+
+    _ = refit(players)
+    start_over(players, span)
+    paint_players(players, now_ms)
+  }
+}
+
+fn paint_players(pen: Pen, now_ms: Int) {
+  game = play.game
+  if game.picture.turn is some(turn) {
+    if turn.has_landed and play.ms_since_thump < dent_ms {
+      paint_dent(pen, turn.hand, turn.scale(), F64(play.ms_since_thump) / F64(dent_ms))
+    }
+
+    if game.folding_hand is not none {
+      paint_hand(pen, turn.hand, turn.dab.dye?.color else water_color)
+    }
+  }
+
+  if hands.aim is some(aim) and not game.pestle.sees_hand() {
+    paint_aim(pen, aim, play.dab.radius(), play.dab.dye?.color else water_color)
+  }
+
+  is_still = Window.matches_media("(prefers-reduced-motion: reduce)")
+  sway = if is_still { 0.0 } else { 6.0 * (F64(now_ms) / 600.0).sin() }
+  paint_pestle(pen, game.picture.hand() else middle, game.pestle.height, sway)
+}
+
+fn next_frame_ms() -> Int { (await Window.next_frame()).to_int_clamped() }
+
+fn pen_of(selector: Str) -> Pen {
+  document.query_selector(selector)?.as<HTMLCanvasElement>()?.get_context("2d")
+    else panic("the stage has its canvases")
+}
+
+// Gives a canvas as many pixels as it covers. Returns true if that has changed, which wipes it.
+fn refit(pen: Pen) -> Bool {
+  canvas = pen.canvas
+  pixels = (F64(canvas.client_width) * window.device_pixel_ratio).to_int_clamped(1, 1800)
+  if canvas.width == pixels and canvas.height == pixels { return false }
+  canvas.width = pixels
+  canvas.height = pixels
+  true
+}
