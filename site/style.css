@@ -71,6 +71,10 @@ h1 {
 
 h1 em { display: block; color: var(--gold) }
 
+button { min-height: 2.6rem; font: 700 1.05rem var(--font-sport) }
+button:not(.primary) { color: var(--cream); background: var(--panel); border-color: var(--line) }
+button:not(.primary, :disabled):hover { background: #24553f }
+
 @media (max-width: 62rem) {
   main {
     grid-template: "masthead" "screen" "kit" "side" / minmax(0, max(88dvh, 20rem));

@@ -1,3 +1,4 @@
+import ./views/kit { Kit }
 import ./views/stage { Stage }
 
 view Page() {
@@ -7,5 +8,6 @@ view Page() {
       <h1>"Your Turn, " <em>"My Turn"</em></h1>
     </header>
     <div class="screen"><Stage/></div>
+    <Kit/>
   </main>
 }

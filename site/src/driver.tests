@@ -46,3 +46,10 @@ pub fn color(tab: BrowserTab, x: F64, y: F64) -> Text {
 pub fn is_covered(tab: BrowserTab, x: F64, y: F64) -> Bool {
   tab.color_at(css("#players"), pixels(tab, x), pixels(tab, y)).a == 255
 }
+
+// The colours along a slanting line through the middle of the mound.
+pub fn cross_section(tab: BrowserTab) -> List<Text> {
+  var colors = List<Text>()
+  for i in -20..20 { colors.push(color(tab, F64(i) * 7.0, F64(i))) }
+  colors
+}

@@ -1,9 +1,10 @@
 // The match that's on the screen. Every change to it goes through this file.
 import ./rules/dough { Dough }
+import ./rules/dye { Dye }
 import ./rules/game { Game }
 import ./rules/point { Point }
 import ./rules/swell { Swell }
-import ./rules/turn { Dab }
+import ./rules/turn { Dab, Helping }
 
 pub var game = Game()
 pub var dab = Dab { dye: :sobolo }
@@ -31,6 +32,22 @@ pub fn drag(id: Int, to: Point) {
 pub fn release(id: Int) { @game.release(id) }
 
 pub fn interrupt(id: Int) { @game.interrupt(id) }
+
+pub fn choose_dye(dye: Dye?) { @dab.dye = dye }
+
+pub fn choose_helping(helping: Helping) { @dab.helping = helping }
+
+pub fn undo() {
+  if @game.undo() { cut_to_picture() }
+}
+
+pub fn redo() {
+  if @game.redo() { cut_to_picture() }
+}
+
+pub fn clear() {
+  if @game.clear() { cut_to_picture() }
+}
 
 pub fn advance(ms: Size) {
   @ms_since_thump += ms

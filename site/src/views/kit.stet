@@ -1,0 +1,55 @@
+// The colours to choose from, and the buttons that stop play.
+import icons { Icon }
+import ../play
+import ../rules/dye { Dye, water_color }
+import ../rules/turn { Helping }
+
+pub view Kit() {
+  <section class="kit" aria-label="Kit">
+    <fieldset class="pots">
+      <legend>"Colour"</legend>
+      for dye in Dye.all {
+        <Pot dye={dye} label={dye.label} color={dye.color}/>
+      }
+      <Pot dye={none} label="Just water" color={water_color}/>
+    </fieldset>
+    <fieldset class="helpings">
+      <legend>"Helping"</legend>
+      for helping in Helping.all {
+        <label>
+          <input
+            type="radio"
+            name="helping"
+            checked={play.dab.helping == helping}
+            on.change={play.choose_helping(helping)}
+          />
+          {helping.label}
+        </label>
+      }
+    </fieldset>
+    <div class="buttons">
+      <button disabled={not play.game.can_undo()} on.click={play.undo()}>
+        <Icon name={icons.rewind}/>"Undo"
+      </button>
+      <button disabled={not play.game.can_redo()} on.click={play.redo()}>
+        <Icon name={icons.fast_forward}/>"Redo"
+      </button>
+      <button class="whole" disabled={not play.game.can_clear()} on.click={play.clear()}>
+        <Icon name={icons.cooking_pot}/>"Fresh mound"
+      </button>
+    </div>
+  </section>
+}
+
+view Pot(dye: Dye?, label: Str, color: Literal) {
+  <label>
+    <input
+      type="radio"
+      name="dye"
+      style.background-color={color}
+      checked={play.dab.dye == dye}
+      on.change={play.choose_dye(dye)}
+    />
+    {label}
+  </label>
+}
