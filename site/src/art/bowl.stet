@@ -3,6 +3,7 @@ import browser
 import math { tau }
 import random
 import ../rules/dough { Dough }
+import ../rules/outline { Outline }
 import ../rules/point { Point, middle, mound_radius }
 import ./pen { Pen, blend, disc, glow, ring, trace_circle }
 
@@ -19,17 +20,21 @@ pub fn paint_dough(pen: Pen, dough: Dough) {
   pen.global_composite_operation = :source_atop
   for layer in dough.layers {
     pen.begin_path()
-    for outline in layer.outlines {
-      start = outline.points.last() else continue
-      pen.move_to(start.x, start.y)
-      for point in outline.points { pen.line_to(point.x, point.y) }
-    }
-
+    for outline in layer.outlines { trace_outline(pen, outline) }
     pen.fill_style = layer.dye.color
     pen.fill()
   }
 
   pen.restore()
+}
+
+fn trace_outline(pen: Pen, outline: Outline) {
+  start = outline.last_point() else return
+  pen.move_to(start.x, start.y)
+  for i in 0..outline.point_count() {
+    point = outline.point(i)
+    pen.line_to(point.x, point.y)
+  }
 }
 
 // Leaves a hole for the mound to show through.

@@ -12,7 +12,7 @@ const unseen_bend = 0.06
 const finest_thread = 0.1
 
 pub fn point_count(dough: Dough) -> Int {
-  dough.layers.sum(layer => layer.outlines.sum(outline => outline.points.size))
+  dough.layers.sum(layer => layer.outlines.sum(outline => outline.point_count()))
 }
 
 // Leaves the dough alone unless it has too many points. Then it makes room for some more folds.
@@ -69,9 +69,9 @@ fn Web.new(layer: Layer) -> Web {
   var web = Web {}
   for outline in layer.outlines {
     first = web.points.size
-    for i, point in outline.points {
-      web.points.push(point)
-      web.next.push(first + (i + 1) % outline.points.size)
+    for i in 0..outline.point_count() {
+      web.points.push(outline.point(i))
+      web.next.push(first + (i + 1) % outline.point_count())
     }
   }
 

@@ -110,7 +110,7 @@ fn Turn.patch(self, at: Point, radius: F64, dye: Dye?) -> Move {
 fn Turn.stride_to(edit self, to: Point) {
   @strides += 1
   var moves: List<Move> = [@fold_to(to)]
-  moves.append(@fingerprint(@folded_to.toward(to, 4.0)))
+  moves.append(@fingerprint(@folded_to.toward(to, 5.2)))
   @steps.push(Step { hand: to, moves })
   @folded_to = to
 }
@@ -124,7 +124,7 @@ fn Turn.fold_to(self, to: Point) -> Move {
     to,
     grip: 1.25 - 0.25 * narrowed,
     width: (120.0 - 98.0 * narrowed) * @scale(),
-    reach: (135.0 + 105.0 * narrowed) * @scale(),
+    reach: (135.0 + 75.0 * narrowed) * @scale(),
   })
 }
 
