@@ -37,8 +37,8 @@ pub fn fold(tab: BrowserTab, x: F64, y: F64, to_x: F64, to_y: F64) {
 
 pub fn tap(tab: BrowserTab, x: F64, y: F64) { fold(tab, x, y, x, y) }
 
-pub fn color(tab: BrowserTab, x: F64, y: F64) -> Text {
-  pixel = tab.color_at(css("#dough"), pixels(tab, x), pixels(tab, y))
+pub fn color(tab: BrowserTab, x: F64, y: F64, canvas: Str = "#dough") -> Text {
+  pixel = tab.color_at(css(canvas), pixels(tab, x), pixels(tab, y))
   "#{pixel.r.hex(2)}{pixel.g.hex(2)}{pixel.b.hex(2)}"
 }
 

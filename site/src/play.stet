@@ -3,18 +3,22 @@ import ./rules/dough { Dough }
 import ./rules/dye { Dye }
 import ./rules/game { Game }
 import ./rules/point { Point }
+import ./rules/replay { Replay }
 import ./rules/swell { Swell }
 import ./rules/turn { Dab, Helping }
 
 pub var game = Game()
 pub var dab = Dab { dye: :sobolo }
 pub var ms_since_thump = 0
+pub var replay: Replay? = none
 var swell: Swell? = none
 
 // This goes up whenever the dough needs painting again.
 pub var revision = 0
 
-pub fn shown_dough() -> Dough { @swell?.dough() else @game.picture.dough }
+pub fn shown_dough() -> Dough {
+  @replay?.dough() else @swell?.dough() else @game.picture.dough
+}
 
 pub fn press(id: Int, at: Point) {
   before = @game.picture.dough
@@ -38,7 +42,10 @@ pub fn choose_dye(dye: Dye?) { @dab.dye = dye }
 pub fn choose_helping(helping: Helping) { @dab.helping = helping }
 
 pub fn undo() {
-  if @game.undo() { cut_to_picture() }
+  undone = @game.picture
+  if not @game.undo() { return }
+  cut_to_picture()
+  if undone.turn is some(turn) { @replay = Replay(@game.picture.dough, turn, undone.dough) }
 }
 
 pub fn redo() {
@@ -52,6 +59,7 @@ pub fn clear() {
 pub fn advance(ms: Size) {
   @ms_since_thump += ms
   advance_swell(ms)
+  advance_replay(ms)
   before = @game.picture.dough
   if @game.tick(ms) {
     @ms_since_thump = 0
@@ -59,8 +67,10 @@ pub fn advance(ms: Size) {
   }
 }
 
-fn cut_to_picture() {
+// Ends any animation, and shows the picture as it really is.
+pub fn cut_to_picture() {
   @swell = none
+  @replay = none
   @revision += 1
 }
 
@@ -74,4 +84,10 @@ fn advance_swell(ms: Size) {
   if edit @swell is some(swell) { swell.age_ms += ms } else { return }
   @revision += 1
   if @swell?.is_over() == true { @swell = none }
+}
+
+fn advance_replay(ms: Size) {
+  if edit @replay is some(replay) { replay.advance(ms) }
+  if @replay?.is_rewinding() == true { @revision += 1 }
+  if @replay?.is_over() == true { @replay = none }
 }

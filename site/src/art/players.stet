@@ -1,5 +1,7 @@
-// The two players, which are your hand and your partner's pestle.
+// The two players, which are your hand and your partner's pestle, and the marks drawn over play.
 import browser
+import math { tau }
+import ../rules/lasso { Lasso }
 import ../rules/pestle { Height, clearance, top }
 import ../rules/point { Point, middle }
 import ./pen { Pen, blend, disc, glow, ring, trace_circle }
@@ -96,4 +98,30 @@ const hand_outline = """
 pub fn paint_aim(pen: Pen, at: Point, radius: F64, color: Str) {
   ring(pen, at, radius, 7.0, "#ffffffb0")
   ring(pen, at, radius, 3.0, color)
+}
+
+// A pundit's pen never quite closes a circle, so this spirals out a little and overshoots.
+pub fn paint_lasso(pen: Pen, lasso: Lasso, share: F64) {
+  pen.save()
+  pen.translate(lasso.center.x, lasso.center.y)
+  pen.rotate(lasso.angle)
+  pen.begin_path()
+  for i in 0..=100 {
+    laps = 1.12 * share * F64(i) / 100.0
+    angle = tau * laps - 2.0
+    pen.line_to(
+      (lasso.length + 16.0 * laps) * angle.cos(),
+      (lasso.width + 16.0 * laps) * angle.sin(),
+    )
+  }
+
+  pen.line_cap = :round
+  pen.line_join = :round
+  for (width, color) in [(17, "#1c130b"), (11, "#ffe23d")] {
+    pen.line_width = width
+    pen.stroke_style = color
+    pen.stroke()
+  }
+
+  pen.restore()
 }

@@ -1,6 +1,6 @@
 // One turn is a dab, a fold and a thump. This works out the moves that they make in the dough, and
 // so holds the recipes for petals, feathers and roses.
-import ./dye { Dye }
+import ./dye { Dye, water_color }
 import ./move { Bloom, Fold, Move, Spread }
 import ./point { Point }
 
@@ -14,6 +14,8 @@ pub table Helping | label: Str | scale: F64 {
 pub data Dab { dye: Dye?, helping: Helping = :spoon }
 
 pub fn Dab.radius(self) -> F64 { dab_radius * @helping.scale }
+
+pub fn Dab.color(self) -> Literal { @dye?.color else water_color }
 
 pub type Shape = ring | petal | feather | rose | swirl
 

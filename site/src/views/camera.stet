@@ -2,11 +2,12 @@
 import browser
 import ../art/bowl { paint_dough, paint_mortar }
 import ../art/pen { Pen, start_over }
-import ../art/players { paint_aim, paint_dent, paint_hand, paint_pestle }
+import ../art/players { paint_aim, paint_dent, paint_hand, paint_lasso, paint_pestle }
 import ../hands
 import ../play
-import ../rules/dye { water_color }
+import ../rules/pestle { top }
 import ../rules/point { middle }
+import ../rules/replay { Replay }
 
 // The camera sees this many of the dough's units across.
 pub const span = 1260.0
@@ -35,24 +36,39 @@ pub fn film() {
 
     _ = refit(players)
     start_over(players, span)
-    paint_players(players, now_ms)
+    if play.replay is some(replay) {
+      paint_replay(players, replay)
+    } else {
+      paint_live(players, now_ms)
+    }
   }
 }
 
-fn paint_players(pen: Pen, now_ms: Int) {
+fn paint_replay(pen: Pen, replay: Replay) {
+  turn = replay.turn
+  match replay.player() {
+    :hand(at) => {
+      paint_hand(pen, at, turn.dab.color())
+      paint_pestle(pen, turn.hand, top, 0.0)
+    }
+    :pestle(height) => paint_pestle(pen, turn.hand, height, 0.0)
+  }
+
+  paint_lasso(pen, replay.lasso, replay.circled())
+}
+
+fn paint_live(pen: Pen, now_ms: Int) {
   game = play.game
   if game.picture.turn is some(turn) {
     if turn.has_landed and play.ms_since_thump < dent_ms {
       paint_dent(pen, turn.hand, turn.scale(), F64(play.ms_since_thump) / F64(dent_ms))
     }
 
-    if game.folding_hand is not none {
-      paint_hand(pen, turn.hand, turn.dab.dye?.color else water_color)
-    }
+    if game.folding_hand is not none { paint_hand(pen, turn.hand, turn.dab.color()) }
   }
 
   if hands.aim is some(aim) and not game.pestle.sees_hand() {
-    paint_aim(pen, aim, play.dab.radius(), play.dab.dye?.color else water_color)
+    paint_aim(pen, aim, play.dab.radius(), play.dab.color())
   }
 
   is_still = Window.matches_media("(prefers-reduced-motion: reduce)")

@@ -1,0 +1,48 @@
+import test_tabs { BrowserTab, becomes_true, wait }
+import ./driver { color, fold, fufu, hold, open_match, sobolo, tap }
+
+with test_tabs
+
+fn has_chalk(tab: BrowserTab, x: F64, y: F64) -> Bool {
+  for i in -3..=3 {
+    if color(tab, x, y + F64(i) * 6.0, canvas: "#players") == "#ffe23d" { return true }
+  }
+
+  false
+}
+
+test "undo circles the last fold, and runs it backward" {
+  tab = open_match()
+  fold(tab, -200.0, 100.0, -80.0, 100.0)
+  tab.click("Undo")
+  wait(650ms)
+  expect has_chalk(tab, -140.0, -5.0) and has_chalk(tab, -140.0, 205.0)
+  expect color(tab, -80.0, 100.0) == fufu
+  wait(700ms)
+  expect color(tab, -80.0, 100.0) == sobolo
+  expect color(tab, -230.0, 100.0) == fufu
+  wait(1s)
+  expect color(tab, -230.0, 100.0) == sobolo
+  wait(1s)
+  expect color(tab, -200.0, 100.0) == fufu and not has_chalk(tab, -140.0, 205.0)
+}
+
+test "a hand in the bowl cuts a replay short, on the picture that undo brought back" {
+  tab = open_match()
+  tap(tab, -200.0, 0.0)
+  tab.click("Undo")
+  hold(tab, 300.0, 0.0)
+  wait(200ms)
+  expect color(tab, -200.0, 38.0) == fufu and color(tab, 300.0, 0.0) == sobolo
+}
+
+test "a second undo during a replay takes back a second turn" {
+  tab = open_match()
+  tap(tab, -200.0, 0.0)
+  tap(tab, 200.0, 0.0)
+  tab.click("Undo")
+  tab.click("Undo")
+  wait(3s)
+  expect color(tab, -200.0, 38.0) == fufu and color(tab, 200.0, 38.0) == fufu
+  expect tab.is_disabled("Undo")
+}

@@ -1,0 +1,39 @@
+import ./point { middle }
+import ./turn { Dab }
+
+fn replay_of(turn: Turn) -> Replay {
+  Replay(Dough(), turn, Dough().after_all(turn.steps.flat_map(step => step.moves)))
+}
+
+test "a replay starts on the finished turn, takes back the thump, and walks the hand home" {
+  var turn = Turn(Dab { dye: :pepper }, middle)
+  turn.drag(Point(96.5, 0.0))
+  turn.land()
+  var replay = replay_of(turn), hand_xs = List<F64>(), lowest = top
+  expect replay.dough().dye_at(turn.hand) is none and not replay.dough().is_plain()
+  while not replay.is_over() {
+    match replay.player() {
+      :hand(at) => {
+        expect replay.dough().dye_at(at) == :pepper
+        hand_xs.push(at.x)
+      }
+      :pestle(height) => {
+        expect hand_xs.is_empty()
+        lowest = min(lowest, height)
+      }
+    }
+
+    replay.advance(10)
+  }
+
+  expect lowest == 0 and hand_xs == hand_xs.sorted().reversed()
+  expect hand_xs[0].is_near(96.0, 0.001) and hand_xs.last() == 0.0
+}
+
+test "even a scribble that was never thumped has a replay that ends soon" {
+  var turn = Turn(Dab { dye: none }, middle)
+  for i in 0..each(0, 12) { turn.drag(middle.around(400.0, 2.0 * F64(i))) }
+  var replay = replay_of(turn)
+  for _ in 0..360 { replay.advance(16) }
+  expect replay.is_over()
+}
