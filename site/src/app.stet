@@ -1,3 +1,4 @@
+import ./views/overlay { Overlay }
 import ./views/kit { Kit }
 import ./views/stage { Stage }
 
@@ -7,7 +8,7 @@ view Page() {
       <p>"The Fufu Cup Final"</p>
       <h1>"Your Turn, " <em>"My Turn"</em></h1>
     </header>
-    <div class="screen"><Stage/></div>
+    <div class="screen"><Stage/><Overlay/></div>
     <Kit/>
   </main>
 }

@@ -1,4 +1,6 @@
 // The match that's on the screen. Every change to it goes through this file.
+import ./commentary/booth { Booth }
+import ./commentary/moment
 import ./rules/dough { Dough }
 import ./rules/dye { Dye }
 import ./rules/game { Game }
@@ -8,6 +10,7 @@ import ./rules/swell { Swell }
 import ./rules/turn { Dab, Helping }
 
 pub var game = Game()
+pub var booth = Booth()
 pub var dab = Dab { dye: :sobolo }
 pub var ms_since_thump = 0
 pub var replay: Replay? = none
@@ -22,8 +25,8 @@ pub fn shown_dough() -> Dough {
 
 pub fn press(id: Int, at: Point) {
   before = @game.picture.dough
-  if not @game.press(id, at, @dab) { return }
-  swell_from(before, 120)
+  if @game.pestle.is_falling() { @booth.notice(:close_call) }
+  if @game.press(id, at, @dab) { swell_from(before, 120) } else { @booth.notice(:two_hands) }
 }
 
 pub fn drag(id: Int, to: Point) {
@@ -45,15 +48,21 @@ pub fn undo() {
   undone = @game.picture
   if not @game.undo() { return }
   cut_to_picture()
-  if undone.turn is some(turn) { @replay = Replay(@game.picture.dough, turn, undone.dough) }
+  turn = undone.turn else return
+  @replay = Replay(@game.picture.dough, turn, undone.dough)
+  @booth.notice(:replay)
 }
 
 pub fn redo() {
-  if @game.redo() { cut_to_picture() }
+  if not @game.redo() { return }
+  cut_to_picture()
+  @booth.notice(if @game.picture.turn is none { :fresh_mound } else { :redo })
 }
 
 pub fn clear() {
-  if @game.clear() { cut_to_picture() }
+  if not @game.clear() { return }
+  cut_to_picture()
+  @booth.notice(:fresh_mound)
 }
 
 pub fn advance(ms: Size) {
@@ -64,7 +73,10 @@ pub fn advance(ms: Size) {
   if @game.tick(ms) {
     @ms_since_thump = 0
     swell_from(before, 300)
+    @booth.notice(moment.of_thump(@game))
   }
+
+  @booth.watch(@game, ms)
 }
 
 // Ends any animation, and shows the picture as it really is.

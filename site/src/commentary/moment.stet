@@ -3,27 +3,27 @@ import ../rules/game { Game }
 import ../rules/point { middle }
 
 // A big moment interrupts whatever is being said. A moment with a headline gets a caption.
-pub table Moment | is_big: Bool | headline: Str | detail: Str {
-  welcome | true | "" | ""
-  first_thump | true | "And we're off" | "Your turn, my turn"
-  ring | false | "Soft ring" | "Right where your hand was"
-  petal | false | "Petal" | "A quick tuck, neatly answered"
-  feather | false | "Feather" | "The long turn, marbled all the way"
-  swirl | false | "Wet hand" | "No colour, all technique"
-  edge | false | "On the line" | "The pestle got there"
-  rose | true | "In rhythm" | "Keep the beat, and the rose grows"
-  growing | false | "Rose" | "Two more petals with every beat"
-  full_bloom | true | "Full bloom" | "Five beats as one"
-  linger | true | "No hurry" | "The pestle will wait"
-  long_linger | true | "Still waiting" | "And happy to"
-  vigil | true | "Extra time" | "As much as you need"
-  close_call | true | "What a save" | "The pestle pulls out of the swing"
-  two_hands | true | "Extra hand" | "The pestle waits for every one"
-  long_rally | true | "What a rally" | "Nobody wants it to end"
-  rally_over | false | "Water break" | "Nobody lost that rally"
-  replay | true | "" | ""
-  redo | true | "Decision overturned" | "The fold stands"
-  fresh_mound | true | "Fresh mound" | "Undo brings the last one back"
+pub table Moment | is_big: Bool | headline: Str         | detail: Str {
+  welcome        | true         | ""                    | ""
+  first_thump    | true         | "And we're off"       | "Your turn, my turn"
+  ring           | false        | "Soft ring"           | "Right where your hand was"
+  petal          | false        | "Petal"               | "A quick tuck, neatly answered"
+  feather        | false        | "Feather"             | "The long turn, marbled all the way"
+  swirl          | false        | "Wet hand"            | "No colour, all technique"
+  edge           | false        | "On the line"         | "The pestle got there"
+  rose           | true         | "In rhythm"           | "Keep the beat, and the rose grows"
+  growing        | false        | "Rose"                | "Two more petals with every beat"
+  full_bloom     | true         | "Full bloom"          | "Five beats as one"
+  linger         | true         | "No hurry"            | "The pestle will wait"
+  long_linger    | true         | "Still waiting"       | "And happy to"
+  vigil          | true         | "Extra time"          | "As much as you need"
+  close_call     | true         | "What a save"         | "The pestle pulls out of the swing"
+  two_hands      | true         | "Extra hand"          | "The pestle waits for every one"
+  long_rally     | true         | "What a rally"        | "Nobody wants it to end"
+  rally_over     | false        | "Water break"         | "Nobody lost that rally"
+  replay         | true         | ""                    | ""
+  redo           | true         | "Decision overturned" | "The fold stands"
+  fresh_mound    | true         | "Fresh mound"         | "Undo brings the last one back"
 }
 
 const full_bloom_beat = 5

@@ -89,12 +89,14 @@ pub fn Game.tick(edit self, ms: Size) -> ignorable Bool {
 
   @now_ms += ms
   @idle_ms = if @pestle.sees_hand() or @pestle.is_due { 0 } else { @idle_ms + ms }
-  if @idle_ms >= rally_pause_ms { @rally = 0 }
+  if @is_resting() { @rally = 0 }
   if not @pestle.swing(ms) { return false }
   @rally += 1
   @picture.thump(@rally)
   true
 }
+
+pub fn Game.is_resting(self) -> Bool { @idle_ms >= rally_pause_ms }
 
 pub fn Game.can_undo(self) -> Bool { not @pestle.sees_hand() and not @past.is_empty() }
 

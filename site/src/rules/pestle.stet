@@ -27,6 +27,8 @@ pub fn Pestle.new() -> Pestle { Pestle {} }
 
 pub fn Pestle.sees_hand(self) -> Bool { not @hands.is_empty() }
 
+pub fn Pestle.is_falling(self) -> Bool { @is_due and not @sees_hand() }
+
 // A hand goes into the bowl. If the pestle is low, it's snatched clear at once.
 pub fn Pestle.hand_in(edit self, id: Int) {
   claim @hands.has(id) and every other in old @hands { @hands.has(other) }
@@ -61,7 +63,7 @@ pub fn Pestle.swing(edit self, ms: Size) -> Bool {
   claim if old @is_due and not old @sees_hand() and ms > 0 { result or @height < old @height }
   claim @hands == old @hands
 
-  if @sees_hand() or not @is_due {
+  if not @is_falling() {
     @lift(ms)
     return false
   }

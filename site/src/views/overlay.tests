@@ -1,0 +1,55 @@
+import test_tabs { BrowserTab, css, wait }
+import ../driver { color, fold, fufu, hold, open_match, sobolo, tap }
+
+with test_tabs
+
+fn shown(tab: BrowserTab, selector: Str) -> Text {
+  tab.texts(css(selector)).join(" ").lower_ascii()
+}
+
+test "the score and the rally follow play, a rest and an undo" {
+  tab = open_match()
+  expect tab.count(css(".kickoff")) == 1 and shown(tab, ".whose-turn") == "your turn"
+  for _ in 0..4 { tap(tab, 0.0, 0.0) }
+  expect shown(tab, ".rally") == "4 rally best 4" and tab.count(css(".kickoff")) == 0
+  wait(4s)
+  expect shown(tab, ".rally") == "0 rally best 4" and shown(tab, ".caption strong") == "water break"
+  hold(tab, 0.0, 0.0)
+  expect shown(tab, ".score") == "you 5 – 4 yaw" and shown(tab, ".whose-turn") == "i'll wait"
+  tab.pointer_up()
+  expect shown(tab, ".whose-turn") == "my turn"
+  wait(600ms)
+  expect shown(tab, ".rally") == "1 rally best 4" and shown(tab, ".feed") == "live"
+  tab.click("Undo")
+  expect shown(tab, ".score") == "you 4 – 4 yaw" and shown(tab, ".feed") == "replay"
+}
+
+test "captions name each shape, and go away again" {
+  tab = open_match()
+  tap(tab, 0.0, 300.0)
+  expect shown(tab, ".caption strong") == "and we're off"
+  wait(4s)
+  expect tab.count(css(".caption")) == 0
+  fold(tab, 0.0, 0.0, 100.0, 0.0)
+  expect shown(tab, ".caption strong") == "petal"
+  fold(tab, -300.0, 0.0, 100.0, 0.0)
+  expect shown(tab, ".caption strong") == "feather"
+  wait(2s)
+  for _ in 0..3 { tap(tab, 0.0, -200.0) }
+  expect shown(tab, ".caption strong") == "in rhythm"
+  for _ in 0..4 { tap(tab, 0.0, -200.0) }
+  expect shown(tab, ".caption strong") == "full bloom"
+}
+
+test "a hand that darts back in is saved, and then waited for" {
+  tab = open_match()
+  hold(tab, -200.0, 0.0)
+  tab.pointer_up()
+  hold(tab, 200.0, 0.0)
+  expect shown(tab, ".caption strong") == "what a save"
+  wait(5s)
+  expect shown(tab, ".caption strong") == "no hurry" and shown(tab, ".score") == "you 2 – 0 yaw"
+  tab.pointer_up()
+  wait(1s)
+  expect color(tab, -200.0, 0.0) == sobolo and color(tab, 200.0, 0.0) == fufu
+}
