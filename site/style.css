@@ -32,8 +32,9 @@ body {
 main {
   display: grid;
   grid-template:
-    "masthead screen side" 6.3rem
-    "kit screen side" auto
+    "masthead screen booth" 6.3rem
+    "kit screen booth" auto
+    "kit screen playbook" min-content
     / 13rem minmax(0, max(100dvh - 2.5rem, 30rem)) clamp(16rem, 22vw, 23rem);
   gap: 1rem 1.1rem;
   place-content: center;
@@ -77,7 +78,7 @@ button:not(.primary, :disabled):hover { background: #24553f }
 
 @media (max-width: 62rem) {
   main {
-    grid-template: "masthead" "screen" "kit" "side" / minmax(0, max(88dvh, 20rem));
+    grid-template: "masthead" "screen" "booth" "kit" "playbook" / minmax(0, max(88dvh, 20rem));
     padding: 1.1rem 0.6rem;
     gap: 0.8rem;
     align-content: start;

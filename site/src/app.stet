@@ -1,3 +1,4 @@
+import ./views/commentators { Commentators }
 import ./views/overlay { Overlay }
 import ./views/kit { Kit }
 import ./views/stage { Stage }
@@ -10,5 +11,6 @@ view Page() {
     </header>
     <div class="screen"><Stage/><Overlay/></div>
     <Kit/>
+    <Commentators/>
   </main>
 }
