@@ -20,6 +20,8 @@
 }
 
 body {
+  display: grid;
+  align-content: center;
   min-height: 100dvh;
   color: var(--cream);
   background:
@@ -33,12 +35,11 @@ main {
   display: grid;
   grid-template:
     "masthead screen booth" 6.3rem
-    "kit screen booth" auto
+    "kit screen booth" 1fr
     "kit screen playbook" min-content
     / 13rem minmax(0, max(100dvh - 2.5rem, 30rem)) clamp(16rem, 22vw, 23rem);
   gap: 1rem 1.1rem;
-  place-content: center;
-  min-height: 100dvh;
+  justify-content: center;
   color: inherit;
   background: none;
   padding: 1.4rem 1.1rem 1.1rem;
@@ -81,7 +82,6 @@ button:not(.primary, :disabled):hover { background: #24553f }
     grid-template: "masthead" "screen" "booth" "kit" "playbook" / minmax(0, max(88dvh, 20rem));
     padding: 1.1rem 0.6rem;
     gap: 0.8rem;
-    align-content: start;
   }
 
   h1 { font-size: 1.9rem }

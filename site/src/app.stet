@@ -1,3 +1,4 @@
+import ./views/playbook { Playbook }
 import ./views/commentators { Commentators }
 import ./views/overlay { Overlay }
 import ./views/kit { Kit }
@@ -12,5 +13,6 @@ view Page() {
     <div class="screen"><Stage/><Overlay/></div>
     <Kit/>
     <Commentators/>
+    <Playbook/>
   </main>
 }

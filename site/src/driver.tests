@@ -1,5 +1,5 @@
 // Plays the page as a person would, in the dough's own units, and reads its canvases back.
-import test_tabs { BrowserTab, css, open_tab, wait }
+import test_tabs { BrowserTab, TestColor, css, open_tab, wait }
 
 pub const fufu = "#f8f1de"
 pub const sobolo = "#b0174f"
@@ -48,8 +48,12 @@ pub fn is_covered(tab: BrowserTab, x: F64, y: F64) -> Bool {
 }
 
 // The colours along a slanting line through the middle of the mound.
-pub fn cross_section(tab: BrowserTab) -> List<Text> {
-  var colors = List<Text>()
-  for i in -20..20 { colors.push(color(tab, F64(i) * 7.0, F64(i))) }
+pub fn cross_section(tab: BrowserTab) -> List<TestColor> {
+  center = pixels(tab, 0.0)
+  var colors = List<TestColor>()
+  for i in -20..20 {
+    colors.push(tab.color_at(css("#dough"), center + F64(i) * 4.0, center + F64(i) / 2.0))
+  }
+
   colors
 }

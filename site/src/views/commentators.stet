@@ -37,8 +37,8 @@ view Portrait(speaker: Speaker) {
     <path class="tears" d="M-13 4 q-5 8 0 8 q5 0 0 -8 M17 4 q-5 8 0 8 q5 0 0 -8"/>
   } else {
     for x in [-8, 12] {
-      <ellipse cx={x} cy="0" rx="4.2" ry="3.4" fill="white"/>
-      <circle cx={x + 1} cy="0" r="2.4" fill="#1c130b"/>
+      <ellipse cx={x} cy="0" rx="2.8" ry="3.2" fill="#1c130b"/>
+      <circle cx={x + 1} cy="-1" r="0.9" fill="white"/>
     }
     <path class="feature" d="M-13 -9 q4 -3 9 -1 M17 -9 q-4 -3 -9 -1"/>
   }
@@ -46,12 +46,12 @@ view Portrait(speaker: Speaker) {
 
   // A new key starts the mouth's animation again for each remark.
   <g key={@latest?.id else 0} class.talking={@latest is not none}>
-    <path d="M-7 15 h18 q-2 9 -9 9 q-7 0 -9 -9" fill="#3d0f0c"/>
-    <path d="M-6 15 h16 l-1 3 h-14 Z" fill="white"/>
+    <path d="M-6 15 q8 2 16 0 q-2 6 -8 6 q-6 0 -8 -6" fill="#3d0f0c"/>
+    <path d="M-4 15.6 q6 1.2 12 0 q-6 4 -12 0" fill="#f8f1de"/>
   </g>
   <rect x="-32" y="-10" width="10" height="22" rx="5" fill="#20262b"/>
   <path d="M-27 10 q2 13 13 13" fill="none" stroke="#20262b" stroke-width="2.5"/>
-  <ellipse cx="-13" cy="23" rx="5" ry="4" fill="#c8281c"/>
+  <ellipse cx="-13" cy="23" rx="4" ry="3" fill="#56626c"/>
 }
 
 view Efua() {

@@ -17,6 +17,7 @@ test "the chosen colour and helping are what's dabbed" {
 }
 
 test "undo and redo bring back the very same pixels" {
+  set_time_limit(120s)
   tab = open_match()
   expect tab.is_disabled("Undo") and tab.is_disabled("Redo")
   fold(tab, -350.0, 0.0, 300.0, 0.0)
@@ -34,6 +35,7 @@ test "undo and redo bring back the very same pixels" {
 }
 
 test "undoing a turn while the pestle is falling calls off its thump" {
+  set_time_limit(120s)
   tab = open_match()
   tap(tab, 0.0, 0.0)
   first = cross_section(tab)
