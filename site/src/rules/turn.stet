@@ -33,7 +33,6 @@ const longest_tap = 3
 const longest_tuck = 19
 const strides_between_prints = 4
 
-const most_prints = 20
 const golden_angle = 2.39996
 
 pub type Turn {
@@ -130,14 +129,14 @@ fn Turn.fold_to(self, to: Point) -> Move {
   })
 }
 
-// On a long turn the fingers leave rings of colour ahead of themselves, smaller as it runs out.
+// On a long turn the fingers leave rings of colour ahead of themselves, smaller as it wears thin.
 // Pulling through each ring makes a pair of a feather's barbs.
 fn Turn.fingerprint(self, at: Point) -> List<Move> {
   beyond = @strides - longest_tuck - 1
   number = beyond / strides_between_prints
-  is_due = beyond >= 0 and beyond % strides_between_prints == 0 and number < most_prints
+  is_due = beyond >= 0 and beyond % strides_between_prints == 0
   if @dab.dye is none or not is_due { return [] }
-  radius = 36.0 * (1.0 - 0.75 * F64(number) / F64(most_prints))
+  radius = max(36.0 - 1.2 * F64(number), 18.0)
   [@patch(at, radius, @dab.dye), @patch(at, 0.7 * radius, none)]
 }
 

@@ -48,6 +48,11 @@ test "a long turn makes a feather, with barbs down both sides" {
   expect stripes(along(dough, Point(0.0, each(-22.0, 22.0)), 0.0, 600)) >= 10
 }
 
+test "the colour never runs out, however long the turn" {
+  dough = picture([played(red, 1500.0)])
+  expect stripes(along(dough, Point(1200.0, 10.0), 0.0, 250)) >= 5
+}
+
 test "a rose gains petals and grows with each beat" {
   turns = List.filled_by(6, i => played(red, 0.0, beat: i + 1, last_thump: middle))
   angle = each(0.0, 2.0, 4.0)
