@@ -76,6 +76,10 @@ h1 em { display: block; color: var(--gold) }
 button { min-height: 2.6rem; font: 700 1.05rem var(--font-sport) }
 button:not(.primary) { color: var(--cream); background: var(--panel); border-color: var(--line) }
 button:not(.primary, :disabled):hover { background: #24553f }
+button.primary { color: var(--ink); background: var(--gold) }
+
+dialog { color: var(--cream); background: var(--night); border: 1px solid var(--line) }
+dialog::backdrop { background: #020a06cc }
 
 @media (max-width: 62rem) {
   main {

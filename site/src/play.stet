@@ -19,6 +19,8 @@ var swell: Swell? = none
 // This goes up whenever the dough needs painting again.
 pub var revision = 0
 
+pub live has_drawing = @game.picture.tally.turns > 0
+
 pub fn shown_dough() -> Dough {
   @replay?.dough() else @swell?.dough() else @game.picture.dough
 }

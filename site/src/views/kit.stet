@@ -4,7 +4,7 @@ import ../play
 import ../rules/dye { Dye, water_color }
 import ../rules/turn { Helping }
 
-pub view Kit() {
+pub view Kit(on.trophy) {
   <section class="kit" aria-label="Kit">
     <fieldset class="pots">
       <legend>"Colour"</legend>
@@ -36,6 +36,9 @@ pub view Kit() {
       </button>
       <button class="whole" disabled={not play.game.can_clear()} on.click={play.clear()}>
         <Icon name={icons.cooking_pot}/>"Fresh mound"
+      </button>
+      <button class="primary whole" disabled={not play.has_drawing} on.click={on.trophy()}>
+        <Icon name={icons.trophy}/>"Trophy shot"
       </button>
     </div>
   </section>

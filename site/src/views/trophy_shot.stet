@@ -1,0 +1,60 @@
+// The presentation, where a drawing is named and saved.
+import browser
+import icons { Icon }
+import widgets/dialog
+import ../art/trophy { honours_line, paint_trophy, result_line }
+import ../play
+
+const usual_title = "Your Turn, My Turn"
+
+var name = ""
+
+pub view TrophyShot(on.close) {
+  var notice = ""
+  live title: Text = if @name.is_blank() { usual_title } else { @name.trim() }
+  live tally = play.game.picture.tally
+
+  task develop {
+    // The tally changes if a thump lands just after the dialog has opened.
+    restart on @title, @tally
+
+    await next_draw()
+    pen = trophy_canvas()?.get_context("2d") else return
+    paint_trophy(pen, play.game.picture, @title)
+  }
+
+  fn save() {
+    canvas = trophy_canvas() else return
+    if await canvas.blob("image/png") is some(png) {
+      Files.download(File([png], "{@title}.png", type: "image/png"))
+      @notice = "It's on its way to your downloads. Ayekoo!"
+    } else {
+      @notice = "This browser couldn't make the picture."
+    }
+  }
+
+  <dialog.Dialog class="presentation" aria-label="The presentation" on.close={on.close()}>
+    <canvas
+      id="trophy"
+      width="1680"
+      height="2100"
+      role="img"
+      aria-label="{@title}. {result_line(@tally)}. {honours_line(@tally)}."
+    ></canvas>
+    <form on.submit={await save()}>
+      <h2>"It takes two to lift it"</h2>
+      <blockquote>
+        "“They're each insisting that the other one holds it. I can't look, Efua.”"
+        <cite>"Uncle Kojo"</cite>
+      </blockquote>
+      <label>
+        "Name on the cup" <input maxlength="32" placeholder={usual_title} value={edit @name}/>
+      </label>
+      <button class="primary" autofocus><Icon name={icons.download}/>"Save the picture"</button>
+      <button type="button" on.click={on.close()}>"Play on"</button>
+      <p role="status">{@notice}</p>
+    </form>
+  </dialog.Dialog>
+}
+
+fn trophy_canvas() -> HTMLCanvasElement? { document.element("canvas#trophy") }
