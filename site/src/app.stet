@@ -1,22 +1,31 @@
-import ./views/playbook { Playbook }
+import widgets/shortcuts
+import ./commands
 import ./views/commentators { Commentators }
-import ./views/overlay { Overlay }
+import ./views/keys_help { KeysHelp }
 import ./views/kit { Kit }
+import ./views/overlay { Overlay }
+import ./views/playbook { Playbook }
 import ./views/stage { Stage }
 import ./views/trophy_shot { TrophyShot }
 
-var shows_trophy = false
+var listener = shortcuts.Listener()
 
 view Page() {
-  <main class="dark">
+  <main
+    class="dark"
+    on.keydown={
+      if @listener.press(event, commands.all()) is some(command) { commands.run(command) }
+    }
+  >
     <header class="masthead">
       <p>"The Fufu Cup Final"</p>
       <h1>"Your Turn, " <em>"My Turn"</em></h1>
     </header>
     <div class="screen"><Stage/><Overlay/></div>
-    <Kit on.trophy={@shows_trophy = true}/>
+    <Kit/>
     <Commentators/>
     <Playbook/>
-    if @shows_trophy { <TrophyShot on.close={@shows_trophy = false}/> }
+    if commands.open_dialog == :trophy { <TrophyShot on.close={commands.close_dialog()}/> }
+    if commands.open_dialog == :keys { <KeysHelp on.close={commands.close_dialog()}/> }
   </main>
 }

@@ -4,11 +4,19 @@ import ./play
 import ./rules/game { on_dough }
 import ./rules/point { Point, middle }
 
+// No pointer has this id.
+const keyboard_hand = -2
+
+const steering_per_ms = 0.35
+
 // Where the next dab would go.
 pub var aim: Point? = none
 
 // These pointers went down outside the mortar, and become hands if they slide into it.
 var outside = Set<Int>()
+
+var held_arrows = Set<Text>()
+var steered_to = middle
 
 pub fn pointer_down(id: Int, at: Point) {
   if is_over_mortar(at) { play.press(id, at) } else { _ = @outside.add(id) }
@@ -31,5 +39,44 @@ pub fn pointer_lost(id: Int) {
 }
 
 pub fn stop_aiming() { @aim = none }
+
+pub fn key_down(event: KeyEvent) {
+  if event.ctrl or event.alt or event.meta { return }
+  if event.key.starts_with("Arrow") {
+    _ = @held_arrows.add(event.key)
+  } else if event.key == " " {
+    if not event.repeat { play.press(keyboard_hand, @steered_to) }
+  } else {
+    return
+  }
+
+  event.prevent_default()
+}
+
+pub fn key_up(key: Str) {
+  _ = @held_arrows.swap_remove(key)
+  if key == " " { play.release(keyboard_hand) }
+}
+
+// A key that's let go after the focus has moved is never reported.
+pub fn keys_lost() {
+  @held_arrows.clear()
+  stop_aiming()
+  play.interrupt(keyboard_hand)
+}
+
+pub fn steer(ms: Size) {
+  if @held_arrows.is_empty() { return }
+  distance = steering_per_ms * F64(min(ms, 100))
+  x = @steered_to.x + distance * (push_of("ArrowRight") - push_of("ArrowLeft"))
+  y = @steered_to.y + distance * (push_of("ArrowDown") - push_of("ArrowUp"))
+  @steered_to = on_dough(Point(x, y))
+  @aim = @steered_to
+  play.drag(keyboard_hand, @steered_to)
+}
+
+fn push_of(arrow: Str) -> F64 {
+  if @held_arrows.has(arrow) { 1.0 } else { 0.0 }
+}
 
 fn is_over_mortar(spot: Point) -> Bool { spot.distance(middle) <= mortar_radius }

@@ -21,7 +21,9 @@ pub fn film() {
   var last_ms = await next_frame_ms()
   loop {
     now_ms = await next_frame_ms()
-    play.advance(max(now_ms - last_ms, 0))
+    passed_ms = max(now_ms - last_ms, 0)
+    hands.steer(passed_ms)
+    play.advance(passed_ms)
     last_ms = now_ms
     if refit(mortar) {
       start_over(mortar, span)

@@ -1,10 +1,11 @@
 // The colours to choose from, and the buttons that stop play.
 import icons { Icon }
+import ../commands
 import ../play
 import ../rules/dye { Dye, water_color }
 import ../rules/turn { Helping }
 
-pub view Kit(on.trophy) {
+pub view Kit() {
   <section class="kit" aria-label="Kit">
     <fieldset class="pots">
       <legend>"Colour"</legend>
@@ -37,9 +38,14 @@ pub view Kit(on.trophy) {
       <button class="whole" disabled={not play.game.can_clear()} on.click={play.clear()}>
         <Icon name={icons.cooking_pot}/>"Fresh mound"
       </button>
-      <button class="primary whole" disabled={not play.has_drawing} on.click={on.trophy()}>
+      <button
+        class="primary whole"
+        disabled={not play.has_drawing}
+        on.click={commands.open(:trophy)}
+      >
         <Icon name={icons.trophy}/>"Trophy shot"
       </button>
+      <button on.click={commands.open(:keys)}><Icon name={icons.keyboard}/>"Keys"</button>
     </div>
   </section>
 }

@@ -11,12 +11,17 @@ pub view Stage() {
   <div
     id="bowl"
     role="application"
-    aria-label="The mortar"
+    tabindex="0"
+    aria-label="The mortar. Steer with the arrow keys, and hold Space to fold."
     on.pointerdown={if event.button == 0 { hands.pointer_down(event.id, spot_of(event)) }}
     on.pointermove={hands.pointer_move(event.id, spot_of(event))}
     on.pointerup={hands.pointer_up(event.id)}
     on.pointercancel={hands.pointer_lost(event.id)}
+    on.lostpointercapture={hands.pointer_lost(event.id)}
     on.pointerleave={hands.stop_aiming()}
+    on.keydown={hands.key_down(event)}
+    on.keyup={hands.key_up(event.key)}
+    on.blur={hands.keys_lost()}
     // A lingering finger would otherwise open the browser's menu.
     on.contextmenu.prevent={}
   >

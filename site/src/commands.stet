@@ -1,0 +1,43 @@
+// The keyboard's shortcuts, and the dialogs that they can open.
+import widgets/shortcuts { Command }
+import ./play
+import ./rules/dye { Dye }
+
+pub type Popup = trophy | keys
+pub type Order = undo | redo | skip_replay | choose(Dye?) | open(Popup)
+
+pub var open_dialog: Popup? = none
+
+pub fn all() -> List<Command<Order>> {
+  var commands: List<Command<Order>> = [
+    Command { id: Order.undo, label: "Undo", keys: "mod+z" },
+    Command { id: Order.redo, label: "Redo", keys: "mod+shift+z" },
+    Command { id: Order.skip_replay, label: "Skip the replay", keys: "escape" },
+    Command { id: Order.open(:trophy), label: "Trophy shot", keys: "t" },
+    Command { id: Order.open(:keys), label: "These keys", keys: "?" },
+  ]
+  for i, dye in Dye.all {
+    commands.push(Command { id: Order.choose(dye), label: dye.label, keys: "{i + 1}" })
+  }
+
+  commands.push(Command { id: Order.choose(none), label: "Just water", keys: "9" })
+  commands
+}
+
+pub fn run(order: Order) {
+  match order {
+    :undo => play.undo()
+    :redo => play.redo()
+    :skip_replay => play.cut_to_picture()
+    :choose(dye) => play.choose_dye(dye)
+    :open(popup) => open(popup)
+  }
+}
+
+// No dialog opens over a hand that's still in the bowl.
+pub fn open(popup: Popup) {
+  if play.game.pestle.sees_hand() or (popup == :trophy and not play.has_drawing) { return }
+  @open_dialog = popup
+}
+
+pub fn close_dialog() { @open_dialog = none }

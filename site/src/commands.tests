@@ -1,0 +1,37 @@
+import test_tabs { role, wait }
+import ./driver { color, fufu, hold, open_match, sobolo, tap }
+
+with test_tabs
+
+test "keys choose a colour, undo, skip the replay and redo" {
+  tab = open_match()
+  tab.press("4")
+  expect tab.is_checked("Turmeric")
+  tap(tab, 0.0, 0.0)
+  tab.press("ctrl+z")
+  tab.press("escape")
+  wait(100ms)
+  expect color(tab, 38.0, 0.0) == fufu
+  tab.press("ctrl+shift+z")
+  wait(100ms)
+  expect color(tab, 38.0, 0.0) == "#f2b411"
+}
+
+test "undo and the trophy wait until the hand is out" {
+  tab = open_match()
+  tab.press("t")
+  hold(tab, 0.0, 0.0)
+  tab.press("ctrl+z")
+  tab.press("t")
+  wait(2s)
+  expect color(tab, 0.0, 0.0) == sobolo and tab.count(role(:dialog)) == 0
+  tab.pointer_up()
+  tab.press("t")
+  expect tab.is_visible(role(:dialog, "The presentation"))
+}
+
+test "the keys are listed" {
+  tab = open_match()
+  tab.click("Keys")
+  expect tab.has_text(role(:dialog), "Skip the replay")
+}

@@ -1,0 +1,29 @@
+import test_tabs { wait }
+import ./driver { bowl, color, fufu, open_match, sobolo }
+
+with test_tabs
+
+test "Space and the arrows make a fold, and the pestle waits for Space to be let go" {
+  tab = open_match()
+  tab.focus(bowl())
+  tab.key_down("space")
+  tab.key_down("up")
+  wait(300ms)
+  tab.key_up("up")
+  tab.key_repeat("space")
+  wait(1s)
+  expect color(tab, 0.0, -105.0) == sobolo
+  tab.key_up("space")
+  wait(600ms)
+  expect color(tab, 0.0, -105.0) == fufu and tab.is_visible("1 petal")
+}
+
+test "moving the focus with Space still down neither thumps the hand nor leaves it stuck" {
+  tab = open_match()
+  tab.focus(bowl())
+  tab.key_down("space")
+  expect tab.is_disabled("Undo")
+  tab.focus("Keys")
+  wait(1s)
+  expect color(tab, 0.0, 0.0) == sobolo and tab.is_enabled("Undo")
+}
