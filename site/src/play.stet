@@ -8,6 +8,7 @@ import ./rules/point { Point }
 import ./rules/replay { Replay }
 import ./rules/swell { Swell }
 import ./rules/turn { Dab, Helping }
+import ./sound
 
 pub var game = Game()
 pub var booth = Booth()
@@ -28,7 +29,12 @@ pub fn shown_dough() -> Dough {
 pub fn press(id: Int, at: Point) {
   before = @game.picture.dough
   if @game.pestle.is_falling() { @booth.notice(:close_call) }
-  if @game.press(id, at, @dab) { swell_from(before, 120) } else { @booth.notice(:two_hands) }
+  if @game.press(id, at, @dab) {
+    swell_from(before, 120)
+    sound.dab()
+  } else {
+    @booth.notice(:two_hands)
+  }
 }
 
 pub fn drag(id: Int, to: Point) {
@@ -53,6 +59,7 @@ pub fn undo() {
   turn = undone.turn else return
   @replay = Replay(@game.picture.dough, turn, undone.dough)
   @booth.notice(:replay)
+  sound.rewind()
 }
 
 pub fn redo() {
@@ -72,13 +79,17 @@ pub fn advance(ms: Size) {
   advance_swell(ms)
   advance_replay(ms)
   before = @game.picture.dough
-  if @game.tick(ms) {
-    @ms_since_thump = 0
-    swell_from(before, 300)
-    @booth.notice(moment.of_thump(@game))
-  }
-
+  if @game.tick(ms) { show_thump(before) }
   @booth.watch(@game, ms)
+}
+
+fn show_thump(before: Dough) {
+  @ms_since_thump = 0
+  swell_from(before, 300)
+  sound.thump(@game.picture.turn?.beat else 0)
+  highlight = moment.of_thump(@game)
+  @booth.notice(highlight)
+  if highlight is :first_thump | :full_bloom | :long_rally { sound.cheer() }
 }
 
 // Ends any animation, and shows the picture as it really is.

@@ -4,6 +4,7 @@ import ../commands
 import ../play
 import ../rules/dye { Dye, water_color }
 import ../rules/turn { Helping }
+import ../sound
 
 pub view Kit() {
   <section class="kit" aria-label="Kit">
@@ -44,6 +45,9 @@ pub view Kit() {
         on.click={commands.open(:trophy)}
       >
         <Icon name={icons.trophy}/>"Trophy shot"
+      </button>
+      <button aria-pressed={sound.is_on} on.click={sound.toggle()}>
+        <Icon name={if sound.is_on { icons.volume_2 } else { icons.volume_x }}/>"Sound"
       </button>
       <button on.click={commands.open(:keys)}><Icon name={icons.keyboard}/>"Keys"</button>
     </div>
