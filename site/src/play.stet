@@ -1,16 +1,21 @@
 // The match that's on the screen. Every change to it goes through this file.
+import storage
 import ./commentary/booth { Booth }
 import ./commentary/moment
 import ./rules/dough { Dough }
 import ./rules/dye { Dye }
 import ./rules/game { Game }
+import ./rules/leftovers { Leftovers }
+import ./rules/picture { Picture }
 import ./rules/point { Point }
 import ./rules/replay { Replay }
 import ./rules/swell { Swell }
 import ./rules/turn { Dab, Helping }
 import ./sound
 
-pub var game = Game()
+live leftovers = storage.slot("leftovers", Leftovers(Picture {}))
+
+pub var game = Game(@leftovers.value.picture())
 pub var booth = Booth()
 pub var dab = Dab { dye: :sobolo }
 pub var ms_since_thump = 0
@@ -21,6 +26,16 @@ var swell: Swell? = none
 pub var revision = 0
 
 pub live has_drawing = @game.picture.tally.turns > 0
+
+// The picture is saved a moment after each turn or undo. A tab that hasn't been played in
+// saves nothing, so it can't replace another tab's drawing.
+task keep_leftovers {
+  run while @revision > 0 and not @game.pestle.sees_hand()
+  restart on @game.picture.tally
+
+  await sleep(700ms)
+  @leftovers.set(Leftovers(@game.picture))
+}
 
 pub fn shown_dough() -> Dough {
   @replay?.dough() else @swell?.dough() else @game.picture.dough

@@ -46,3 +46,24 @@ test "a second undo during a replay takes back a second turn" {
   expect color(tab, -200.0, 38.0) == fufu and color(tab, 200.0, 38.0) == fufu
   expect tab.is_disabled("Undo")
 }
+
+test "the drawing is still there after a reload, without the turn that was undone" {
+  tab = open_match()
+  tap(tab, -200.0, 0.0)
+  tap(tab, 200.0, 0.0)
+  wait(1s)
+  tab.click("Undo")
+  wait(1s)
+  tab.reload()
+  wait(200ms)
+  expect color(tab, -200.0, 38.0) == sobolo and color(tab, 200.0, 38.0) == fufu
+  expect tab.is_disabled("Undo") and tab.is_enabled("Trophy shot")
+}
+
+test "a saved drawing that can't be read gives a fresh mound" {
+  tab = open_match()
+  tab.store(:local, "leftovers", "soup")
+  tab.reload()
+  tap(tab, 0.0, 0.0)
+  expect color(tab, 0.0, 38.0) == sobolo
+}

@@ -1,4 +1,5 @@
 // The colours, all of which can be found in a kitchen.
+import json { Json }
 
 pub table Dye | label: Str   | color: Literal {
   sobolo      | "Sobolo"     | "#b0174f"
@@ -10,6 +11,8 @@ pub table Dye | label: Str   | color: Literal {
   purple_yam  | "Purple yam" | "#7d4bb0"
   shito       | "Shito"      | "#3a2018"
 }
+
+Dye is Json
 
 // Water leaves no mark, but is shown in this colour.
 pub const water_color: Literal = "#9fd3e6"

@@ -1,4 +1,5 @@
 // Everything that undo takes back: the dough, the turn that last shaped it, and the match figures.
+import json { Json }
 import ./dough { Dough }
 import ./knead { kneaded }
 import ./point { Point }
@@ -12,6 +13,8 @@ pub data Tally {
   roses: Int = 0,
   best_rally: Int = 0,
 }
+
+Tally is Json
 
 pub data Picture { dough: Dough = Dough(), turn: Turn? = none, tally: Tally = Tally {} }
 
