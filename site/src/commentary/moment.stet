@@ -26,16 +26,16 @@ pub table Moment | is_big: Bool | headline: Str         | detail: Str {
   fresh_mound    | true         | "Fresh mound"         | "Undo brings the last one back"
 }
 
-const full_bloom_beat = 5
+const full_bloom_age = 5
 
 // What stands out about the thump that has just landed.
 pub fn of_thump(game: Game) -> Moment {
   turn = game.picture.turn else return :ring
   if game.picture.tally.thumps == 1 { return :first_thump }
-  if turn.shape() == :rose and turn.beat == full_bloom_beat { return :full_bloom }
+  if turn.rose_age() == full_bloom_age { return :full_bloom }
   if game.rally % 10 == 0 { return :long_rally }
   match turn.shape() {
-    :rose => if turn.beat == 1 { :rose } else { :growing }
+    :rose => if turn.rose_age() == 1 { :rose } else { :growing }
     :ring => if turn.hand.distance(middle) > 450.0 { :edge } else { :ring }
     :petal => :petal
     :feather => :feather

@@ -39,7 +39,7 @@ test "a second hand holds up the pestle, but doesn't fold" {
 test "a hand that's dragged off the dough stays at its edge" {
   var game = Game()
   play(edit game, Point(400.0, 0.0), Point(9000.0, 0.0))
-  expect game.picture.last_thump() is some(spot) and spot.distance(Point(485.0, 0.0)) < 0.001
+  expect game.picture.last_thump() is some(thump) and thump.at.distance(Point(485.0, 0.0)) < 0.001
 }
 
 test "a rally survives lingering, and ends after four idle seconds" {

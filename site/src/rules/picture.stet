@@ -3,7 +3,7 @@ import json { Json }
 import ./dough { Dough }
 import ./knead { kneaded }
 import ./point { Point }
-import ./turn { Step, Turn }
+import ./turn { Step, Thump, Turn }
 
 pub data Tally {
   turns: Int = 0,
@@ -23,8 +23,9 @@ pub fn after_step(take dough: Dough, step: Step) -> Dough { kneaded(dough.after_
 // Where the hand is, or last was.
 pub fn Picture.hand(self) -> Point? { @turn?.hand }
 
-pub fn Picture.last_thump(self) -> Point? {
-  if @turn is some(turn) and turn.has_landed { turn.hand } else { none }
+pub fn Picture.last_thump(self) -> Thump? {
+  turn = try @turn
+  if turn.has_landed { Thump { at: turn.hand, rose_age: turn.rose_age() } } else { none }
 }
 
 pub fn Picture.begin(edit self, take turn: Turn) {
@@ -54,7 +55,7 @@ fn Tally.add_thump(edit self, turn: Turn, rally: Int) {
   match turn.shape() {
     :petal => @petals += 1
     :feather => @feathers += 1
-    :rose if turn.starts_rose() => @roses += 1
+    :rose if turn.rose_age() == 1 => @roses += 1
     else => {}
   }
 }

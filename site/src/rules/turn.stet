@@ -22,6 +22,8 @@ pub type Shape = ring | petal | feather | rose | swirl
 // The moves that happen at one moment: the dab, a stride of the hand, or the thump.
 pub data Step { hand: Point, moves: List<Move> }
 
+pub data Thump { at: Point, rose_age: Int = 0 }
+
 // These lengths are for a spoonful, and the other helpings scale them.
 const dab_radius = 44.0
 const thump_radius = 25.0
@@ -45,10 +47,10 @@ pub type Turn {
   pub readonly has_landed: Bool = false,
   // How many turns in a row have been on the beat, counting this one.
   pub readonly beat: Size,
-  last_thump: Point?,
+  last_thump: Thump?,
 }
 
-pub fn Turn.new(dab: Dab, at: Point, beat: Size = 0, last_thump: Point? = none) -> Turn {
+pub fn Turn.new(dab: Dab, at: Point, beat: Size = 0, last_thump: Thump? = none) -> Turn {
   var turn = Turn { dab, steps: [], hand: at, folded_to: at, beat, last_thump }
 
   // A whole dab would swamp the heart of a growing rose.
@@ -89,19 +91,19 @@ pub fn Turn.shape(self) -> Shape {
   }
 
   if @strides > longest_tuck { return :feather }
-  if @beat > 0 and (is_tap or @is_at_last_thump()) { return :rose }
+  if @beat > 0 and @is_at_last_thump() { return :rose }
   if is_tap { :ring } else { :petal }
 }
 
-// Later beats on the same spot only add to the rose that's there.
-pub fn Turn.starts_rose(self) -> Bool {
-  @shape() == :rose and (@beat == 1 or not @is_at_last_thump())
+// How many beats the rose under this turn has been growing for, or 0 if it isn't a rose.
+pub fn Turn.rose_age(self) -> Int {
+  if @shape() == :rose { (@last_thump?.rose_age else 0) + 1 } else { 0 }
 }
 
 pub fn Turn.scale(self) -> F64 { @dab.helping.scale }
 
 fn Turn.is_at_last_thump(self) -> Bool {
-  @last_thump is some(spot) and spot.distance(@hand) < same_spot * @scale()
+  @last_thump is some(thump) and thump.at.distance(@hand) < same_spot * @scale()
 }
 
 fn Turn.patch(self, at: Point, radius: F64, dye: Dye?) -> Move {

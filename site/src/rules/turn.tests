@@ -4,7 +4,7 @@ import ./point { middle }
 const red = Dab { dye: :pepper }
 
 fn played(dab: Dab, length: F64, beat: Size = 0, last_thump: Point? = none) -> Turn {
-  var turn = Turn(dab, middle, beat, last_thump)
+  var turn = Turn(dab, middle, beat, last_thump.map(at => Thump { at }))
   turn.drag(Point(length, 0.0))
   turn.land()
   turn
@@ -31,7 +31,9 @@ test "a turn's shape goes by its length, its dye and the beat" {
   expect played(red, 20.0).shape() == :ring
   expect played(red, 100.0).shape() == :petal
   expect played(red, 300.0, beat: 2).shape() == :feather
-  expect played(red, 0.0, beat: 1).shape() == :rose
+  expect played(red, 0.0, beat: 1, last_thump: middle).shape() == :rose
+  expect played(red, 0.0, beat: 0, last_thump: middle).shape() == :ring
+  expect played(red, 0.0, beat: 1, last_thump: Point(90.0, 0.0)).shape() == :ring
   expect played(red, 100.0, beat: 1, last_thump: Point(90.0, 0.0)).shape() == :rose
   expect played(red, 100.0, beat: 1, last_thump: Point(0.0, 100.0)).shape() == :petal
   expect played(Dab { dye: none }, 300.0).shape() == :swirl
