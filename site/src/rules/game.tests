@@ -64,6 +64,16 @@ test "the tally counts each shape, and a rose only once" {
     == Tally { turns: 8, thumps: 8, petals: 2, feathers: 1, roses: 1, best_rally: 5 }
 }
 
+test "the pestle keeps up with four taps a second" {
+  var game = Game()
+  for _ in 0..5 {
+    game.press(1, middle, red)
+    game.tick(90)
+    game.release(1)
+    expect game.tick(160)
+  }
+}
+
 test "undo reaches back a hundred turns" {
   var game = Game()
   for _ in 0..103 {

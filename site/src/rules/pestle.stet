@@ -7,8 +7,9 @@ pub type Height = Int where 0 <= it <= top
 // There's room for a hand under the pestle at this height.
 pub const clearance = 800
 
-// These are in heights a millisecond, so a swing takes 200 ms and a lift takes 250.
-const fall_speed = 5
+// These are in heights a millisecond, so a swing takes 143 ms and a lift takes 250.
+// That lets the pestle keep up with four taps a second.
+const fall_speed = 7
 const lift_speed = 4
 
 // The pestle stays in the dough for a moment, so that the thump can be seen.

@@ -1,7 +1,7 @@
-test "a called pestle lands after 200 ms, once, and goes back up" {
+test "a called pestle lands after 143 ms, once, and goes back up" {
   var pestle = Pestle()
   pestle.call()
-  expect not pestle.swing(199)
+  expect not pestle.swing(142)
   expect pestle.swing(1)
   expect not pestle.swing(90) and pestle.height == 0
   expect not pestle.swing(250) and pestle.height == top
@@ -21,7 +21,7 @@ test "it waits for the last of two hands, even for a day" {
 test "a hand that darts back in sends a falling pestle up again" {
   var pestle = Pestle()
   pestle.call()
-  expect not pestle.swing(199) and pestle.height == 5
+  expect not pestle.swing(142) and pestle.height == 6
   pestle.hand_in(1)
   expect pestle.height == clearance
   expect not pestle.swing(100) and pestle.height == top
