@@ -81,6 +81,11 @@ button.primary { color: var(--ink); background: var(--gold) }
 dialog { color: var(--cream); background: var(--night); border: 1px solid var(--line) }
 dialog::backdrop { background: #020a06cc }
 
+/* The sides grow and shrink with the picture, so that a short window needs no scrolling. */
+@media (width > 62rem) {
+  :root { font-size: clamp(80%, min(2.15dvh, 1.25vw), 135%) }
+}
+
 @media (max-width: 62rem) {
   main {
     grid-template: "masthead" "screen" "booth" "kit" "playbook" / minmax(0, max(88dvh, 20rem));

@@ -1,4 +1,4 @@
-import test_tabs { wait }
+import test_tabs { css, wait }
 import ./driver { bowl, color, fufu, hold, is_covered, open_match, pixels, point, sobolo }
 
 with test_tabs
@@ -63,4 +63,12 @@ test "a press on the grass does nothing until it slides into the mortar" {
   point(tab, -400.0, 0.0)
   wait(300ms)
   expect color(tab, -400.0, 0.0) == sobolo
+}
+
+test "the page fits a phone, and a short laptop screen without scrolling" {
+  tab = open_match()
+  tab.resize(340, 700)
+  expect not tab.overflows_horizontally(css("html"))
+  tab.resize(1366, 640)
+  expect tab.bounding_box(css("main")).height <= 641.0
 }

@@ -15,6 +15,8 @@
     repeating-linear-gradient(90deg, #1f7445 0 10%, #1a673d 0 20%);
 }
 
+#bowl:focus-visible { outline: 2px dashed var(--cream) }
+
 canvas {
   position: absolute;
   inset: 0;
