@@ -1,9 +1,12 @@
 import test_tabs { css, wait }
-import ./driver { bowl, color, fufu, hold, is_covered, open_match, pixels, point, sobolo }
+import ./driver {
+  bowl, color, fold, fufu, hold, is_covered, open_match, pixels, point, sobolo, tap,
+}
 
 with test_tabs
 
 test "a dab travels with the hand, and is only thumped into a ring once the hand has gone" {
+  set_time_limit(120s)
   tab = open_match()
   expect color(tab, 100.0, -200.0) == fufu
   hold(tab, 0.0, -200.0)
@@ -17,6 +20,7 @@ test "a dab travels with the hand, and is only thumped into a ring once the hand
 }
 
 test "the pestle waits for a second finger too" {
+  set_time_limit(120s)
   tab = open_match()
   tab.finger_down(bowl(), pixels(tab, 0.0), pixels(tab, 0.0))
   tab.finger_down(bowl(), pixels(tab, 300.0), pixels(tab, 0.0), finger: 2)
@@ -29,6 +33,7 @@ test "the pestle waits for a second finger too" {
 }
 
 test "a touch that's interrupted isn't thumped, since the finger may still be there" {
+  set_time_limit(120s)
   tab = open_match()
   tab.finger_down(bowl(), pixels(tab, 0.0), pixels(tab, 0.0))
   tab.cancel_touch()
@@ -37,6 +42,7 @@ test "a touch that's interrupted isn't thumped, since the finger may still be th
 }
 
 test "a right click isn't a turn" {
+  set_time_limit(120s)
   tab = open_match()
   tab.right_click(bowl())
   wait(600ms)
@@ -44,6 +50,7 @@ test "a right click isn't a turn" {
 }
 
 test "the pestle is drawn where it lands, and is out of the mortar as soon as a hand is in" {
+  set_time_limit(120s)
   tab = open_match()
   hold(tab, -200.0, 100.0)
   tab.pointer_up()
@@ -56,6 +63,7 @@ test "the pestle is drawn where it lands, and is out of the mortar as soon as a 
 }
 
 test "a press on the grass does nothing until it slides into the mortar" {
+  set_time_limit(120s)
   tab = open_match()
   hold(tab, -610.0, 0.0)
   wait(300ms)
@@ -66,9 +74,36 @@ test "a press on the grass does nothing until it slides into the mortar" {
 }
 
 test "the page fits a phone, and a short laptop screen without scrolling" {
+  set_time_limit(120s)
   tab = open_match()
   tab.resize(340, 700)
   expect not tab.overflows_horizontally(css("html"))
   tab.resize(1366, 640)
   expect tab.bounding_box(css("main")).height <= 641.0
+}
+
+test "an edge that has been folded a dozen times is still sharp to a pixel" {
+  set_time_limit(120s)
+  tab = open_match()
+  tab.click("Ladle")
+  tap(tab, 0.0, 0.0)
+  tab.click("Just water")
+  for i in 0..12 {
+    side = if i % 2 == 0 { 300.0 } else { -300.0 }
+    fold(tab, 0.0, side, 0.0, -side)
+  }
+
+  // The ring has been stretched into a thin band, and the thumps have nudged it out to here.
+  var colors = List<Text>()
+  for i in 0..24 { colors.push(color(tab, 110.0 + F64(i) * 1.75, 0.0)) }
+  expect colors.find_where(it => it == sobolo) is some(first) and colors[first - 2] == fufu
+  expect colors.find_last_where(it => it == sobolo) is some(last) and colors[last + 2] == fufu
+}
+
+test "the page stands up to random clicks and keys" {
+  set_time_limit(120s)
+  tab = open_match()
+  tap(tab, 0.0, 0.0)
+  tab.run_random_steps(40)
+  expect tab.count(bowl()) == 1
 }

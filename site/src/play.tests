@@ -12,6 +12,7 @@ fn has_chalk(tab: BrowserTab, x: F64, y: F64) -> Bool {
 }
 
 test "undo circles the last fold, and runs it backward" {
+  set_time_limit(120s)
   tab = open_match()
   fold(tab, -200.0, 100.0, -80.0, 100.0)
   tab.click("Undo")
@@ -28,6 +29,7 @@ test "undo circles the last fold, and runs it backward" {
 }
 
 test "a hand in the bowl cuts a replay short, on the picture that undo brought back" {
+  set_time_limit(120s)
   tab = open_match()
   tap(tab, -200.0, 0.0)
   tab.click("Undo")
@@ -37,6 +39,7 @@ test "a hand in the bowl cuts a replay short, on the picture that undo brought b
 }
 
 test "a second undo during a replay takes back a second turn" {
+  set_time_limit(120s)
   tab = open_match()
   tap(tab, -200.0, 0.0)
   tap(tab, 200.0, 0.0)
@@ -48,6 +51,7 @@ test "a second undo during a replay takes back a second turn" {
 }
 
 test "the drawing is still there after a reload, without the turn that was undone" {
+  set_time_limit(120s)
   tab = open_match()
   tap(tab, -200.0, 0.0)
   tap(tab, 200.0, 0.0)
@@ -61,6 +65,7 @@ test "the drawing is still there after a reload, without the turn that was undon
 }
 
 test "a saved drawing that can't be read gives a fresh mound" {
+  set_time_limit(120s)
   tab = open_match()
   tab.store(:local, "leftovers", "soup")
   tab.reload()

@@ -84,6 +84,8 @@ pub fn Game.tick(edit self, ms: Size) -> ignorable Bool {
   claim if old @pestle.sees_hand() { not result and @pestle.height >= old @pestle.height }
   claim if old @pestle.sees_hand() { @rally == old @rally }
   claim result or identical(@picture, old @picture)
+  claim if result { identical(@picture.last_thump()?.at, old @picture.hand()) }
+  claim if old @pestle.is_falling() and ms >= 143 { result }
   claim identical(@picture.hand(), old @picture.hand()) and @pestle.hands == old @pestle.hands
   claim identical(@past, old @past) and identical(@undone, old @undone)
 

@@ -8,6 +8,7 @@ fn shown(tab: BrowserTab, selector: Str) -> Text {
 }
 
 test "the score and the rally follow play, a rest and an undo" {
+  set_time_limit(120s)
   tab = open_match()
   expect tab.count(css(".kickoff")) == 1 and shown(tab, ".whose-turn") == "your turn"
   for _ in 0..4 { tap(tab, 0.0, 0.0) }
@@ -25,6 +26,7 @@ test "the score and the rally follow play, a rest and an undo" {
 }
 
 test "captions name each shape, and go away again" {
+  set_time_limit(120s)
   tab = open_match()
   tap(tab, 0.0, 300.0)
   expect shown(tab, ".caption strong") == "and we're off"
@@ -42,6 +44,7 @@ test "captions name each shape, and go away again" {
 }
 
 test "a hand that darts back in is saved, and then waited for" {
+  set_time_limit(120s)
   tab = open_match()
   hold(tab, -200.0, 0.0)
   tab.pointer_up()

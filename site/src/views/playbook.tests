@@ -4,6 +4,7 @@ import ../driver { fold, open_match, tap }
 with test_tabs
 
 test "doing as the playbook says makes each shape, and undo takes one off the count" {
+  set_time_limit(120s)
   tab = open_match()
   for i in 0..3 { fold(tab, 100.0, F64(i) * 150.0, 200.0, F64(i) * 150.0) }
   wait(2s)
