@@ -100,6 +100,15 @@ test "an edge that has been folded a dozen times is still sharp to a pixel" {
   expect colors.find_last_where(it => it == sobolo) is some(last) and colors[last + 2] == fufu
 }
 
+test "the dough is painted with all of a sharp screen's pixels" {
+  set_time_limit(120s)
+  tab = open_match()
+  tab.resize(390, 800, pixel_ratio: 3.0)
+  wait(200ms)
+  width = tab.attribute(css("#dough"), "width")?.to_float()
+  expect width is some(painted) and painted.is_near(3.0 * tab.bounding_box(bowl()).width, 3.0)
+}
+
 test "the page stands up to random clicks and keys" {
   set_time_limit(120s)
   tab = open_match()

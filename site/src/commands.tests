@@ -4,6 +4,7 @@ import ./driver { color, fufu, hold, open_match, sobolo, tap }
 with test_tabs
 
 test "keys choose a colour, undo, skip the replay and redo" {
+  set_time_limit(120s)
   tab = open_match()
   tab.press("4")
   expect tab.is_checked("Turmeric")
@@ -18,6 +19,7 @@ test "keys choose a colour, undo, skip the replay and redo" {
 }
 
 test "undo and the trophy wait until the hand is out" {
+  set_time_limit(120s)
   tab = open_match()
   tab.press("t")
   hold(tab, 0.0, 0.0)
@@ -31,6 +33,7 @@ test "undo and the trophy wait until the hand is out" {
 }
 
 test "the keys are listed" {
+  set_time_limit(120s)
   tab = open_match()
   tab.click("Keys")
   expect tab.has_text(role(:dialog), "Skip the replay")

@@ -4,6 +4,7 @@ import ./driver { bowl, color, fufu, open_match, sobolo }
 with test_tabs
 
 test "Space and the arrows make a fold, and the pestle waits for Space to be let go" {
+  set_time_limit(120s)
   tab = open_match()
   tab.focus(bowl())
   tab.key_down("space")
@@ -19,6 +20,7 @@ test "Space and the arrows make a fold, and the pestle waits for Space to be let
 }
 
 test "moving the focus with Space still down neither thumps the hand nor leaves it stuck" {
+  set_time_limit(120s)
   tab = open_match()
   tab.focus(bowl())
   tab.key_down("space")

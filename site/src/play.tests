@@ -18,12 +18,12 @@ test "undo circles the last fold, and runs it backward" {
   tab.click("Undo")
   wait(650ms)
   expect has_chalk(tab, -140.0, -5.0) and has_chalk(tab, -140.0, 205.0)
-  expect color(tab, -80.0, 100.0) == fufu
+  expect color(tab, -80.0, 100.0) == fufu and color(tab, -80.0, 132.0) == sobolo
   wait(700ms)
   expect color(tab, -80.0, 100.0) == sobolo
   expect color(tab, -230.0, 100.0) == fufu
   wait(1s)
-  expect color(tab, -230.0, 100.0) == sobolo
+  expect color(tab, -230.0, 100.0) == sobolo and color(tab, -80.0, 132.0) == fufu
   wait(1s)
   expect color(tab, -200.0, 100.0) == fufu and not has_chalk(tab, -140.0, 205.0)
 }

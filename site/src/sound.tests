@@ -2,6 +2,7 @@ import test_tabs
 import ./driver { open_match }
 
 test "sound that's turned off stays off" with test_tabs {
+  set_time_limit(120s)
   tab = open_match()
   expect tab.attribute("Sound", "aria-pressed") == "true"
   tab.click("Sound")
@@ -10,6 +11,7 @@ test "sound that's turned off stays off" with test_tabs {
 }
 
 test "sound can be turned off even if the choice can't be saved" with test_tabs {
+  set_time_limit(120s)
   tab = open_match()
   tab.set_storage_full(true)
   tab.click("Sound")

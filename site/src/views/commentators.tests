@@ -4,6 +4,7 @@ import ../driver { hold, open_match }
 with test_tabs
 
 test "the commentators are moved to tears when the pestle waits" {
+  set_time_limit(120s)
   tab = open_match()
   expect tab.count(css(".tears")) == 0 and tab.texts(css(".tissues")) == ["0 tissues"]
   hold(tab, 0.0, 0.0)

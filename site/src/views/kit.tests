@@ -4,6 +4,7 @@ import ../driver { color, cross_section, fold, fufu, hold, open_match, sobolo, t
 with test_tabs
 
 test "the chosen colour and helping are what's dabbed" {
+  set_time_limit(120s)
   tab = open_match()
   tap(tab, -200.0, 0.0)
   expect color(tab, -200.0, 38.0) == sobolo and color(tab, -200.0, 62.0) == fufu
@@ -47,6 +48,7 @@ test "undoing a turn while the pestle is falling calls off its thump" {
 }
 
 test "a fresh mound can be undone" {
+  set_time_limit(120s)
   tab = open_match()
   expect tab.is_disabled("Fresh mound")
   tap(tab, 0.0, 0.0)

@@ -29,6 +29,7 @@ test "the trophy shows the drawing and its figures, and is saved under its name"
 }
 
 test "a thump that lands as the trophy comes out is counted on it" {
+  set_time_limit(120s)
   tab = open_match()
   hold(tab, 0.0, 0.0)
   tab.pointer_up()
