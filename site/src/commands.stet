@@ -28,7 +28,7 @@ pub fn run(order: Order) {
   match order {
     :undo => play.undo()
     :redo => play.redo()
-    :skip_replay => play.cut_to_picture()
+    :skip_replay => play.skip_replay()
     :choose(dye) => play.choose_dye(dye)
     :open(popup) => open(popup)
   }

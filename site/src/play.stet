@@ -77,6 +77,10 @@ pub fn undo() {
   sound.rewind()
 }
 
+pub fn skip_replay() {
+  if @replay is not none { cut_to_picture() }
+}
+
 pub fn redo() {
   if not @game.redo() { return }
   cut_to_picture()
@@ -108,7 +112,7 @@ fn show_thump(before: Dough) {
 }
 
 // Ends any animation, and shows the picture as it really is.
-pub fn cut_to_picture() {
+fn cut_to_picture() {
   @swell = none
   @replay = none
   @revision += 1

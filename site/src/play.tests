@@ -72,3 +72,15 @@ test "a saved drawing that can't be read gives a fresh mound" {
   tap(tab, 0.0, 0.0)
   expect color(tab, 0.0, 38.0) == sobolo
 }
+
+test "a tab that's only been looked at doesn't replace another tab's drawing" {
+  set_time_limit(120s)
+  (idle, tab) = (open_match(), open_match())
+  tap(tab, 0.0, 0.0)
+  wait(1s)
+  idle.press("escape")
+  wait(1s)
+  tab.reload()
+  wait(200ms)
+  expect color(tab, 0.0, 38.0) == sobolo
+}
