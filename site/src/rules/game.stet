@@ -1,6 +1,7 @@
 // The whole match: whose turn it is, the picture, and the pictures that came before it.
+import ./dye { Dye }
 import ./pestle { Pestle }
-import ./picture { Picture }
+import ./picture { Picture, Tally }
 import ./point { Point, mound_radius }
 import ./rhythm { Rhythm }
 import ./turn { Dab, Turn }
@@ -23,8 +24,18 @@ pub type Game {
   idle_ms: Size = 0,
 }
   claim @folding_hand is not some(id) or (@pestle.hands.has(id) and @picture.turn is not none)
+  // A thump is only ever owed to the latest turn, after its fold, and no turn is thumped twice.
+  claim if @pestle.is_due { @folding_hand is none }
+  claim if @pestle.is_due or @folding_hand is not none {
+    @picture.turn is some(turn) and not turn.has_landed and @undone.is_empty()
+  }
+  claim @past.size + @undone.size <= most_undos
 
-pub fn Game.new(take picture: Picture = Picture {}) -> Game { Game { picture } }
+pub fn Game.new(take picture: Picture = Picture {}) -> Game {
+  claim identical(result.picture, old picture) and not result.pestle.is_due
+
+  Game { picture }
+}
 
 // A hand that strays onto the mortar still has hold of the dough's edge.
 pub fn on_dough(at: Point) -> Point { at.kept_within(mound_radius - 15.0) }
@@ -35,6 +46,15 @@ pub fn Game.press(edit self, id: Int, at: Point, dab: Dab) -> ignorable Bool {
   claim @pestle.height >= old @pestle.height
   claim result == (old @folding_hand is none or old @folding_hand == id)
   claim if result { is_remembered(old self, self) } else { has_same_pictures(old self, self) }
+  claim every other in @pestle.hands { other == id or old @pestle.hands.has(other) }
+
+  // A new turn gives up the thump that was owed, and ends what could be redone.
+  claim if result {
+    @folding_hand == id and not @pestle.is_due and @undone.is_empty()
+  }
+
+  claim if result { identical(@picture.hand(), some(on_dough(at))) }
+  claim if not result { is_same_turn(old self, self) }
 
   @pestle.hand_in(id)
   if @folding_hand is some(other) and other != id { return false }
@@ -62,17 +82,25 @@ pub fn Game.drag(edit self, id: Int, to: Point) {
 // A hand lets go and leaves the bowl. If it was folding, it's now the pestle's turn.
 pub fn Game.release(edit self, id: Int) {
   claim if old @folding_hand == id { @pestle.is_due }
-  claim every other in old @pestle.hands { @pestle.hands.has(other) == (other != id) }
+
+  // A resting hand's leaving neither calls for a thump nor loses one.
+  claim if old @folding_hand != id { is_same_turn(old self, self) }
+  claim has_only_left(id, old self, self)
   claim @pestle.height == old @pestle.height and has_same_pictures(old self, self)
 
-  if @folding_hand == id { @pestle.call() }
+  was_folding = @folding_hand == id
   @remove_hand(id)
+  if was_folding { @pestle.call() }
 }
 
 // The page can no longer follow a hand, which may not have let go. So no thump is called for.
 pub fn Game.interrupt(edit self, id: Int) {
   claim if old @pestle.hands.has(id) { not @pestle.is_due }
-  claim every other in old @pestle.hands { @pestle.hands.has(other) == (other != id) }
+  claim if old @folding_hand != id { @folding_hand == old @folding_hand }
+
+  // A browser also reports a pointer as lost just after it has let go, which mustn't cost a thump.
+  claim if not old @pestle.hands.has(id) { is_same_turn(old self, self) }
+  claim has_only_left(id, old self, self)
   claim @pestle.height == old @pestle.height and has_same_pictures(old self, self)
 
   if @pestle.hands.has(id) { @pestle.call_off() }
@@ -86,6 +114,13 @@ pub fn Game.tick(edit self, ms: Size) -> ignorable Bool {
   claim result or identical(@picture, old @picture)
   claim if result { identical(@picture.last_thump()?.at, old @picture.hand()) }
   claim if old @pestle.is_falling() and ms >= 143 { result }
+  claim if old @pestle.is_falling() and ms > 0 { result or @pestle.height < old @pestle.height }
+  claim if result {
+    old @pestle.is_due and not @pestle.is_due
+  } else {
+    is_same_turn(old self, self)
+  }
+
   claim identical(@picture.hand(), old @picture.hand()) and @pestle.hands == old @pestle.hands
   claim identical(@past, old @past) and identical(@undone, old @undone)
 
@@ -121,6 +156,7 @@ pub fn Game.undo(edit self) -> ignorable Bool {
 pub fn Game.redo(edit self) -> ignorable Bool {
   claim result == (old @pestle.hands.is_empty() and old @undone.size > 0)
   claim if result { is_one_back(self, old self) } else { identical(self, old self) }
+  claim if result { not @pestle.is_due }
 
   if not @can_redo() { return false }
   @stop_play()
@@ -132,7 +168,10 @@ pub fn Game.redo(edit self) -> ignorable Bool {
 // Brings out a fresh mound, which can be undone like a turn.
 pub fn Game.clear(edit self) -> ignorable Bool {
   claim if result { is_remembered(old self, self) } else { identical(self, old self) }
-  claim if old @pestle.sees_hand() { not result }
+  claim result == (old @pestle.hands.is_empty() and old @picture.tally.turns > 0)
+  claim if result {
+    is_fresh_mound(@picture) and not @pestle.is_due and @undone.is_empty()
+  }
 
   if not @can_clear() { return false }
   @stop_play()
@@ -187,9 +226,28 @@ spec fn has_same_pictures(before: Game, after: Game) -> Bool {
     and identical(after.undone, before.undone)
 }
 
+spec fn is_same_turn(before: Game, after: Game) -> Bool {
+  after.folding_hand == before.folding_hand and after.pestle.is_due == before.pestle.is_due
+}
+
+spec fn has_only_left(id: Int, before: Game, after: Game) -> Bool {
+  every hand: Int {
+    after.pestle.hands.has(hand) == (before.pestle.hands.has(hand) and hand != id)
+  }
+}
+
+// It has no colour and no score, and has a layer ready for each dye.
+spec fn is_fresh_mound(picture: Picture) -> Bool {
+  picture.dough.layers.all(layer => layer.outlines.is_empty())
+    and picture.dough.layers.map(layer => layer.dye) == Dye.all
+    and picture.turn is none
+    and picture.tally
+      == Tally { turns: 0, thumps: 0, petals: 0, feathers: 0, roses: 0, best_rally: 0 }
+}
+
 // The picture has joined the past, which loses only its oldest picture, and only if it's full.
 spec fn is_remembered(before: Game, after: Game) -> Bool {
-  kept = if before.past.size < most_undos { before.past[..] } else { before.past[1..] }
+  kept = if before.past.size < 100 { before.past[..] } else { before.past[1..] }
   identical(after.past[..], kept + [before.picture])
 }
 

@@ -24,11 +24,21 @@ pub type Pestle {
 }
   claim @hands.is_empty() or @height >= clearance
 
+claim 5 * clearance >= 4 * top
+
 pub fn Pestle.new() -> Pestle { Pestle {} }
 
-pub fn Pestle.sees_hand(self) -> Bool { not @hands.is_empty() }
+pub fn Pestle.sees_hand(self) -> Bool {
+  claim result == (@hands.size > 0)
 
-pub fn Pestle.is_falling(self) -> Bool { @is_due and not @sees_hand() }
+  not @hands.is_empty()
+}
+
+pub fn Pestle.is_falling(self) -> Bool {
+  claim result == (@is_due and @hands.size == 0)
+
+  @is_due and not @sees_hand()
+}
 
 // A hand goes into the bowl. If the pestle is low, it's snatched clear at once.
 pub fn Pestle.hand_in(edit self, id: Int) {
