@@ -20,33 +20,93 @@ pub fn kneaded(take dough: Dough, limit: Size = most_points) -> Dough {
   claim point_count(result) <= limit
   claim if point_count(old dough) <= limit { identical(result, old dough) }
 
+  // It takes the finest threads first, and stops as soon as a fifth of the limit is free.
+  claim before kneaded_once(busy, _) { 5 * point_count(busy) > 4 * limit }
+  claim before kneaded_once(_, wider) {
+    if kneaded_once called {
+      last kneaded_once(_, finer) returned _ and identical(wider, finer * 1.6)
+    } else {
+      wider == 0.1
+    }
+  }
+
+  // Nothing else is done to the dough, between those rounds or after them.
+  claim before kneaded_once(busy, _) { is_latest(busy, old dough) }
+  claim is_latest(result, old dough)
+
   if point_count(dough) <= limit { return dough }
   var lighter = dough, width = finest_thread
   while point_count(lighter) > limit - limit / 5 {
-    lighter = Dough { layers: lighter.layers.map(layer => without_threads(layer, width)) }
+    lighter = kneaded_once(lighter, width)
     width *= 1.6
   }
 
   lighter
 }
 
+spec fn is_latest(dough: Dough, start: Dough) -> Bool {
+  if kneaded_once called {
+    last kneaded_once returned latest and identical(dough, latest)
+  } else {
+    identical(dough, start)
+  }
+}
+
+fn kneaded_once(dough: Dough, width: F64) -> Dough {
+  claim result.layers.size == dough.layers.size
+  claim every i, layer in dough.layers {
+    identical(result.layers[i], without_threads(layer, width))
+  }
+
+  Dough { layers: dough.layers.map(layer => without_threads(layer, width)) }
+}
+
 fn without_threads(layer: Layer, width: F64) -> Layer {
-  var web = Web(layer)
-  web.pinch_threads(width)
+  claim result.dye == layer.dye
+
+  // A piece is only thrown away if, on average, it's no wider than a thread.
+  claim every piece in pieces(layer, width) {
+    2.0 * piece.area().abs() <= width * piece.length()
+      or any kept in result.outlines { identical(kept, Frozen.of(piece)) }
+  }
+
   var outlines = List<Frozen<Outline>>()
-  for points in web.loops() {
-    outline = Outline(smoothed(points, max(unseen_bend, width / 4.0)))
-    is_sliver = 2.0 * outline.area().abs() <= width * outline.length()
-    if not is_sliver { outlines.push(Frozen.of(outline)) }
+  for piece in take pieces(layer, width) {
+    is_sliver = 2.0 * piece.area().abs() <= width * piece.length()
+    if not is_sliver { outlines.push(Frozen.of(piece)) }
   }
 
   Layer { dye: layer.dye, outlines }
 }
 
+// A colour's outlines, smoothed, and with each thread cut off as a piece of its own.
+fn pieces(layer: Layer, width: F64) -> List<Outline> {
+  claim 2 * result.sum(it => it.point_count()) >= layer.outlines.sum(it => it.point_count())
+
+  var web = Web(layer)
+  web.pinch_threads(width)
+  var outlines = List<Outline>()
+  loops = web.loops()
+  for done, points in loops {
+    invariant 2 * outlines.sum(it => it.point_count()) >= loops[..done].sum(it => it.size)
+
+    outlines.push(Outline(smoothed(points, max(unseen_bend, width / 4.0))))
+  }
+
+  outlines
+}
+
 // It never drops two points in a row, so the curve strays by no more than `bend`.
 fn smoothed(points: [Point], bend: F64) -> List<Point> {
+  claim 2 * result.size >= points.size
+  claim every point in result {
+    any given in points { identical(point, given) }
+  }
+
   var kept = List<Point>(), may_drop = false
   for i, point in points {
+    invariant 2 * kept.size >= if may_drop { i + 1 } else { i }
+
     is_dropped =
       may_drop and adds_nothing(points[i - 1], point, points[(i + 1) % points.size], bend)
     if not is_dropped { kept.push(point) }
@@ -66,6 +126,8 @@ fn adds_nothing(before: Point, point: Point, after: Point, bend: F64) -> Bool {
 type Web { points: List<Point> = [], next: List<Int> = [] }
 
 fn Web.new(layer: Layer) -> Web {
+  claim result.points.size == layer.outlines.sum(outline => outline.point_count())
+
   var web = Web {}
   for outline in layer.outlines {
     first = web.points.size
@@ -81,6 +143,8 @@ fn Web.new(layer: Layer) -> Web {
 // Where two edges are the sides of a thread, swapping their ends cuts the thread there. The same
 // swap closes a thin gap. Either way, only the sliver between the two edges changes colour.
 fn Web.pinch_threads(edit self, width: F64) {
+  claim identical(@points, old @points) and is_permutation(@next, old @next)
+
   var unpaired = Map<Int, List<Int>>()
   for edge in 0..@points.size {
     cell = cell_of(@points[edge].toward(@points[@next[edge]], 0.5), width)
@@ -113,11 +177,20 @@ fn Web.is_thread(self, edge: Int, other: Int, width: F64) -> Bool {
 }
 
 fn Web.loops(self) -> List<List<Point>> {
+  claim result.sum(points => points.size) == @points.size
+
   var loops = List<List<Point>>(), is_taken = List.filled(@points.size, false)
   for start in 0..@points.size {
+    invariant is_taken.size == @points.size and every i in 0..start { is_taken[i] }
+    invariant loops.sum(points => points.size) == is_taken.count(it => it)
+
     if is_taken[start] { continue }
     var points = List<Point>(), at = start
     while not is_taken[at] {
+      invariant is_taken.size == @points.size and every i in 0..start { is_taken[i] }
+      invariant at == start or is_taken[start]
+      invariant loops.sum(it => it.size) + points.size == is_taken.count(it => it)
+
       is_taken[at] = true
       points.push(@points[at])
       at = @next[at]

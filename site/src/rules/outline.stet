@@ -19,6 +19,8 @@ const most_splits = 32
 pub type Outline { packed: List<F32>, low: Point, high: Point }
 
 pub fn Outline.new(points: [Point]) -> Outline {
+  claim result.point_count() == points.size
+
   var packed = List<F32>()
   for point in points { pack(edit packed, point) }
   from_packed(packed)
