@@ -1,7 +1,10 @@
 import random
+import ./dye { Dye }
+import ./game { Game }
+import ./gestures { mixed_rounds, play_all, sixteen_rings, water_strokes }
 import ./move { Move }
 import ./point { middle }
-import ./samples { dab, drag, follow_specks, random_turns }
+import ./samples { dab, drag, follow_specks, pixel_round, random_turns, spots_within }
 
 fn worked(moves: [Move]) -> Dough {
   var dough = Dough()
@@ -29,4 +32,34 @@ test "after a hundred turns, colours are still where their own specks of dough h
   dough = worked(moves)
   specks = follow_specks(edit rng, moves)
   expect specks.count(speck => dough.dye_at(speck.0) == speck.1) * 100 >= specks.size * 97
+}
+
+test "points are counted over every outline of every colour" {
+  corners = [middle, Point(9.0, 0.0), Point(9.0, 9.0), Point(0.0, 9.0)]
+  (square, triangle) = (Frozen.of(Outline(corners)), Frozen.of(Outline(corners[..3])))
+  layers: List<Layer> = [
+    Layer { dye: :pepper, outlines: [square, triangle] },
+    Layer { dye: :shito, outlines: [square] },
+  ]
+  expect point_count(Dough { layers }) == 11
+}
+
+test "one kneading keeps nearly all of each colour, and changes nothing a pixel from an edge" {
+  set_time_limit(300s)
+  var game = Game(), rng = random.new(1)
+  play_all(edit game, each(sixteen_rings() + water_strokes(12), mixed_rounds(edit rng, 5)))
+
+  // These are three more strokes, which the game doesn't get to knead.
+  var spare = Game()
+  busy = game.picture.dough.after_all(play_all(edit spare, water_strokes(3)))
+  expect point_count(busy) > 45_000
+  lighter = kneaded(busy)
+  for dye in Dye.all {
+    expect lighter.area_of(dye).is_near(busy.area_of(dye), 0.04 * busy.area_of(dye))
+  }
+
+  for spot in spots_within(middle, 500.0, 2000) {
+    dye = busy.dye_at(spot)
+    expect lighter.dye_at(spot) == dye or pixel_round(spot).any(near => busy.dye_at(near) != dye)
+  }
 }

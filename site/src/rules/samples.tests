@@ -38,12 +38,12 @@ pub fn random_turns(edit rng: random.Rng, count: Int) -> List<Move> {
 }
 
 // A slow model with no outlines. It follows a speck from each patch through all the later moves.
-pub fn follow_specks(edit rng: random.Rng, moves: [Move]) -> List<(Point, Dye?)> {
+pub fn follow_specks(edit rng: random.Rng, moves: [Move], per_patch: Size = 20) -> List<(Point, Dye?)> {
   var specks = List<(Point, Dye?)>()
   for move in moves {
     for edit speck in specks { speck.0 = move.carry(speck.0) }
     :spread(patch) = move else continue
-    for _ in 0..20 {
+    for _ in 0..per_patch {
       specks.push(
         (
           patch.at.around(patch.radius * 0.9 * rng.float().sqrt(), 2.0 * pi * rng.float()),
@@ -55,3 +55,11 @@ pub fn follow_specks(edit rng: random.Rng, moves: [Move]) -> List<(Point, Dye?)>
 
   specks
 }
+
+// Spots that are spread evenly over a disc.
+pub fn spots_within(center: Point, radius: F64, count: Size) -> List<Point> {
+  List.filled_by(count, i => center.around(radius * (F64(i) / F64(count)).sqrt(), 2.39996 * F64(i)))
+}
+
+// A spot and those within two units of it, which is about a pixel on a laptop.
+pub fn pixel_round(spot: Point) -> List<Point> { spots_within(spot, 2.0, 24) }
