@@ -1,4 +1,5 @@
 // The match that's on the screen. Every change to it goes through this file.
+import browser
 import storage
 import ./commentary/booth { Booth }
 import ./commentary/moment
@@ -27,13 +28,28 @@ pub var revision = 0
 
 pub live has_drawing = @game.picture.tally.turns > 0
 
-// The picture is saved a moment after each turn or undo. A tab that hasn't been played in
-// saves nothing, so it can't replace another tab's drawing.
-task keep_leftovers {
-  run while @revision > 0 and not @game.pestle.sees_hand()
+// A tab only saves what has been played in it since it last saved, so one that's merely looked at
+// or closed can't replace another tab's drawing.
+var has_new_play = false
+
+// A busy picture takes a while to save, so this waits for a pause and doesn't upset a rhythm.
+task keep_at_pause {
+  run while @has_new_play and not @game.pestle.sees_hand()
   restart on @game.picture.tally
 
   await sleep(700ms)
+  keep_leftovers()
+}
+
+// A phone may discard a hidden tab without telling it.
+task keep_on_leaving {
+  window.on_pagehide(_ => keep_leftovers())
+  document.on_visibilitychange(_ => keep_leftovers())
+}
+
+fn keep_leftovers() {
+  if not @has_new_play { return }
+  @has_new_play = false
   @leftovers.set(Leftovers(@game.picture))
 }
 
@@ -56,7 +72,7 @@ pub fn drag(id: Int, to: Point) {
   if @game.folding_hand != id { return }
   steps = @game.picture.turn?.steps.size
   @game.drag(id, to)
-  if @game.picture.turn?.steps.size != steps { cut_to_picture() }
+  if @game.picture.turn?.steps.size != steps { show_new_play() }
 }
 
 pub fn release(id: Int) { @game.release(id) }
@@ -70,7 +86,7 @@ pub fn choose_helping(helping: Helping) { @dab.helping = helping }
 pub fn undo() {
   undone = @game.picture
   if not @game.undo() { return }
-  cut_to_picture()
+  show_new_play()
   turn = undone.turn else return
   @replay = Replay(@game.picture.dough, turn, undone.dough)
   @booth.notice(:replay)
@@ -83,13 +99,13 @@ pub fn skip_replay() {
 
 pub fn redo() {
   if not @game.redo() { return }
-  cut_to_picture()
+  show_new_play()
   @booth.notice(if @game.picture.turn is none { :fresh_mound } else { :redo })
 }
 
 pub fn clear() {
   if not @game.clear() { return }
-  cut_to_picture()
+  show_new_play()
   @booth.notice(:fresh_mound)
 }
 
@@ -118,8 +134,13 @@ fn cut_to_picture() {
   @revision += 1
 }
 
-fn swell_from(before: Dough, length_ms: Size) {
+fn show_new_play() {
+  @has_new_play = true
   cut_to_picture()
+}
+
+fn swell_from(before: Dough, length_ms: Size) {
+  show_new_play()
   step = @game.picture.turn?.steps.last() else return
   @swell = Swell { before, step, length_ms }
 }

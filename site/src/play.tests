@@ -1,5 +1,5 @@
-import test_tabs { BrowserTab, becomes_true, wait }
-import ./driver { color, fold, fufu, hold, open_match, sobolo, tap }
+import test_tabs { BrowserTab, becomes_true, css, role, wait }
+import ./driver { color, fold, fufu, hold, open_match, point, sobolo, tap }
 
 with test_tabs
 
@@ -83,4 +83,85 @@ test "a tab that's only been looked at doesn't replace another tab's drawing" {
   tab.reload()
   wait(200ms)
   expect color(tab, 0.0, 38.0) == sobolo
+}
+
+test "a rally that never paused is still there after a reload" {
+  set_time_limit(120s)
+  tab = open_match()
+  for i in 0..12 {
+    tap(tab, F64(i % 4) * 200.0 - 300.0, F64(i / 4) * 200.0 - 200.0)
+  }
+
+  tab.reload()
+  wait(200ms)
+  expect tab.texts(css(".score b")) == ["12 – 12"]
+  expect color(tab, -300.0, -162.0) == sobolo and color(tab, 300.0, 238.0) == sobolo
+}
+
+test "the drawing is kept as soon as its tab is hidden, since a phone may never wake it again" {
+  set_time_limit(120s)
+  tab = open_match()
+  hold(tab, 0.0, 0.0)
+  tab.hide()
+  expect color(open_match(), 0.0, 0.0) == sobolo
+}
+
+test "a reload keeps a fold that the hand is still making" {
+  set_time_limit(120s)
+  tab = open_match()
+  hold(tab, 0.0, 0.0)
+  tab.hide()
+  tab.show()
+  point(tab, 100.0, 0.0)
+  tab.reload()
+  wait(1s)
+  expect color(tab, 100.0, 0.0) == sobolo and tab.texts(css(".score b")) == ["1 – 0"]
+}
+
+test "an undo, a redo or a fresh mound is kept, even just before a reload" {
+  set_time_limit(120s)
+  (button, score) = each(("Undo", "1 – 1"), ("Redo", "3 – 3"), ("Fresh mound", "0 – 0"))
+  tab = open_match()
+  for x in [-200.0, 0.0, 200.0] { tap(tab, x, 0.0) }
+  tab.click("Undo")
+  wait(1s)
+  tab.click(button)
+  tab.reload()
+  expect tab.texts(css(".score b")) == [score]
+}
+
+test "leaving a tab that was played in earlier doesn't replace a later drawing" {
+  set_time_limit(120s)
+  (earlier, later) = (open_match(), open_match())
+  tap(earlier, -200.0, 0.0)
+  wait(1s)
+  tap(later, 200.0, 0.0)
+  wait(1s)
+  earlier.hide()
+  earlier.show()
+  earlier.reload()
+  wait(200ms)
+  expect color(earlier, -200.0, 38.0) == fufu and color(earlier, 200.0, 38.0) == sobolo
+}
+
+test "when storage is full, the page says so, plays on, and leaves the last drawing that fitted" {
+  set_time_limit(120s)
+  tab = open_match()
+  tap(tab, -200.0, 0.0)
+  wait(1s)
+  fitted = tab.stored(:local, "leftovers")
+  expect fitted is not none and tab.texts(role(:alert)).is_empty()
+  tab.set_storage_full(true)
+  tap(tab, 0.0, 0.0)
+  wait(1s)
+  expect tab.has_text(role(:alert), "couldn't be saved")
+  expect color(tab, 0.0, 38.0) == sobolo and tab.stored(:local, "leftovers") == fitted
+
+  tab.set_storage_full(false)
+  tap(tab, 200.0, 0.0)
+  wait(1s)
+  expect tab.texts(role(:alert)).is_empty()
+  tab.reload()
+  wait(200ms)
+  for x in [-200.0, 0.0, 200.0] { expect color(tab, x, 38.0) == sobolo }
 }
