@@ -1,5 +1,11 @@
 // Plays the page as a person would, in the dough's own units, and reads its canvases back.
-import test_tabs { BrowserTab, TestColor, css, open_tab, wait }
+import json
+import test_tabs { BrowserTab, TestColor, css, open_blank_tab, open_tab, wait }
+import ./rules/knead { point_count }
+import ./rules/leftovers { Leftovers }
+import ./rules/picture { Picture }
+import ./rules/point { Point }
+import ./rules/samples { spots_within }
 
 pub const fufu = "#f8f1de"
 pub const sobolo = "#b0174f"
@@ -11,6 +17,21 @@ pub fn open_match() -> BrowserTab {
   tab.set_frame_rate(20)
   wait(200ms)
   tab
+}
+
+// Opens the page as it is after a visit that left this picture.
+pub fn resume_match(picture: Picture) -> BrowserTab {
+  tab = open_blank_tab()
+  tab.store(:local, "leftovers", json.encode(Leftovers(picture)))
+  tab.visit("/")
+  tab.set_frame_rate(20)
+  wait(200ms)
+  tab
+}
+
+pub fn saved_points(tab: BrowserTab) -> Int {
+  text = tab.stored(:local, "leftovers") else panic("the drawing has been saved")
+  point_count(json.decode<Leftovers>(text).picture().dough)
 }
 
 // Converts a distance from the middle of the mortar to pixels from the stage's edge.
@@ -56,4 +77,19 @@ pub fn cross_section(tab: BrowserTab) -> List<TestColor> {
   }
 
   colors
+}
+
+// The colours of a thousand pixels from all over the mound.
+pub fn survey(tab: BrowserTab) -> List<TestColor> {
+  center = pixels(tab, 0.0)
+  var colors = List<TestColor>()
+  for spot in spots_within(Point(center, center), pixels(tab, 500.0) - center, 1000) {
+    colors.push(tab.color_at(css("#dough"), spot.x, spot.y))
+  }
+
+  colors
+}
+
+pub fn shade_gap(one: TestColor, other: TestColor) -> Int {
+  max((one.r - other.r).abs(), max((one.g - other.g).abs(), (one.b - other.b).abs()))
 }

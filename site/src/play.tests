@@ -1,5 +1,9 @@
 import test_tabs { BrowserTab, becomes_true, css, role, wait }
-import ./driver { color, fold, fufu, hold, open_match, point, sobolo, tap }
+import ./driver {
+  color, fold, fufu, hold, open_match, point, resume_match, saved_points, shade_gap, sobolo, survey,
+  tap,
+}
+import ./rules/gestures { busy_picture }
 
 with test_tabs
 
@@ -164,4 +168,21 @@ test "when storage is full, the page says so, plays on, and leaves the last draw
   tab.reload()
   wait(200ms)
   for x in [-200.0, 0.0, 200.0] { expect color(tab, x, 38.0) == sobolo }
+}
+
+test "a drawing near the limit on points looks the same after a reload" {
+  set_time_limit(600s)
+  picture = busy_picture()
+  tab = resume_match(picture)
+  tab.click("Pinch")
+  tap(tab, 0.0, 450.0)
+  before = survey(tab)
+  expect Set.of(before).size > 100
+  tab.reload()
+  wait(200ms)
+  turns = picture.tally.turns + 1
+  expect saved_points(tab) > 42_000 and tab.texts(css(".score b")) == ["{turns} – {turns}"]
+
+  // Places are rounded as they're saved, which can change the shade of a pixel that's on an edge.
+  for i, pixel in survey(tab) { expect shade_gap(pixel, before[i]) <= 4 }
 }

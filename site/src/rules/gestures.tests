@@ -3,7 +3,9 @@ import math { tau }
 import random
 import ./dye { Dye }
 import ./game { Game }
+import ./knead { point_count }
 import ./move { Move }
+import ./picture { Picture }
 import ./point { Point, middle }
 import ./turn { Dab, Helping }
 
@@ -59,6 +61,20 @@ pub fn mixed_rounds(edit rng: random.Rng, count: Size) -> List<Gesture> {
   }
 
   gestures
+}
+
+// It has been kneaded, and is close to the limit on points again.
+pub fn busy_picture() -> Picture {
+  var game = Game(), rng = random.new(1), is_kneaded = false
+  for gesture in mixed_rounds(edit rng, 10) {
+    before = point_count(game.picture.dough)
+    play_all(edit game, [gesture])
+    points = point_count(game.picture.dough)
+    if points < before { is_kneaded = true }
+    if is_kneaded and 42_000 <= points <= 44_000 { return game.picture }
+  }
+
+  panic("some turn ends close to the limit")
 }
 
 fn anywhere(edit rng: random.Rng) -> Point {

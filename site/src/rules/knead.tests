@@ -4,7 +4,7 @@ import ./game { Game }
 import ./gestures { mixed_rounds, play_all, sixteen_rings, water_strokes }
 import ./move { Move }
 import ./point { middle }
-import ./samples { dab, drag, follow_specks, pixel_round, random_turns, spots_within }
+import ./samples { dab, drag, follow_specks, is_solid, random_turns, spots_within }
 
 fn worked(moves: [Move]) -> Dough {
   var dough = Dough()
@@ -59,7 +59,6 @@ test "one kneading keeps nearly all of each colour, and changes nothing a pixel 
   }
 
   for spot in spots_within(middle, 500.0, 2000) {
-    dye = busy.dye_at(spot)
-    expect lighter.dye_at(spot) == dye or pixel_round(spot).any(near => busy.dye_at(near) != dye)
+    expect lighter.dye_at(spot) == busy.dye_at(spot) or not is_solid(busy, spot)
   }
 }

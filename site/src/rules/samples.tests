@@ -1,6 +1,7 @@
 // Moves for the tests of the dough to share.
 import math { pi }
 import random
+import ./dough { Dough }
 import ./dye { Dye }
 import ./move { Fold, Move, Spread }
 import ./point { Point, middle }
@@ -38,7 +39,11 @@ pub fn random_turns(edit rng: random.Rng, count: Int) -> List<Move> {
 }
 
 // A slow model with no outlines. It follows a speck from each patch through all the later moves.
-pub fn follow_specks(edit rng: random.Rng, moves: [Move], per_patch: Size = 20) -> List<(Point, Dye?)> {
+pub fn follow_specks(
+  edit rng: random.Rng,
+  moves: [Move],
+  per_patch: Size = 20,
+) -> List<(Point, Dye?)> {
   var specks = List<(Point, Dye?)>()
   for move in moves {
     for edit speck in specks { speck.0 = move.carry(speck.0) }
@@ -63,3 +68,9 @@ pub fn spots_within(center: Point, radius: F64, count: Size) -> List<Point> {
 
 // A spot and those within two units of it, which is about a pixel on a laptop.
 pub fn pixel_round(spot: Point) -> List<Point> { spots_within(spot, 2.0, 24) }
+
+// Whether a spot is at least a pixel from any edge.
+pub fn is_solid(dough: Dough, spot: Point) -> Bool {
+  dye = dough.dye_at(spot)
+  pixel_round(spot).all(near => dough.dye_at(near) == dye)
+}
