@@ -1,6 +1,6 @@
 // Plays the page as a person would, in the dough's own units, and reads its canvases back.
 import json
-import test_tabs { BrowserTab, TestColor, css, open_blank_tab, open_tab, wait }
+import test_tabs { BrowserTab, TestColor, becomes_true, css, open_blank_tab, open_tab, wait }
 import ./rules/knead { point_count }
 import ./rules/leftovers { Leftovers }
 import ./rules/picture { Picture }
@@ -92,4 +92,14 @@ pub fn survey(tab: BrowserTab) -> List<TestColor> {
 
 pub fn shade_gap(one: TestColor, other: TestColor) -> Int {
   max((one.r - other.r).abs(), max((one.g - other.g).abs(), (one.b - other.b).abs()))
+}
+
+// Saves a trophy shot, goes back to the match, and returns the file.
+pub fn save_trophy(tab: BrowserTab) -> List<u8> {
+  earlier = tab.downloads().size
+  tab.click("Trophy shot")
+  tab.click("Save the picture")
+  expect becomes_true(10s, () => tab.downloads().size > earlier)
+  tab.click("Play on")
+  tab.downloads()[earlier].body
 }

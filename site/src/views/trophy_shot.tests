@@ -1,5 +1,10 @@
 import test_tabs { TestColor, becomes_true, css, wait }
-import ../driver { fold, hold, open_match, tap }
+import ../driver { fold, fufu, hold, open_match, resume_match, save_trophy, shade_gap, tap }
+import ../rules/gestures { busy_picture }
+import ../rules/point { Point, middle }
+import ../rules/samples { is_solid, spots_within }
+import ../rules/dye { Dye }
+import ./png_reader { Png }
 
 with test_tabs
 
@@ -37,4 +42,44 @@ test "a thump that lands as the trophy comes out is counted on it" {
   wait(1s)
   expect tab.name_of(css("#trophy"))
     == "Your Turn, My Turn. You 1 – 1 Yaw · Best rally 1. No fingers thumped."
+}
+
+// In the file, a unit of dough is a pixel, and the middle of the mortar is 840 from the top left.
+// The light on the mound shifts each colour a little, so this finds the closest one.
+fn dye_in(png: Png, spot: Point) -> Dye? {
+  pixel = png.color_at((840.0 + spot.x).to_int_clamped(), (840.0 + spot.y).to_int_clamped())
+  closest =
+    Dye.all.min_by(dye => shade_gap(pixel, shade_of(dye.color))) else panic("there are dyes")
+  (to_dye, to_fufu) = (shade_gap(pixel, shade_of(closest.color)), shade_gap(pixel, shade_of(fufu)))
+  expect pixel.a == 255 and min(to_dye, to_fufu) <= 45
+  if to_dye < to_fufu { closest } else { none }
+}
+
+fn shade_of(hex: Str) -> TestColor {
+  rgb = hex[1..].parse_digits(16) else panic("a colour is written as #rrggbb")
+  TestColor { r: rgb / 65_536, g: rgb / 256 % 256, b: rgb % 256, a: 255 }
+}
+
+test "the saved file has the drawing in it, all over the mound" {
+  set_time_limit(600s)
+  picture = busy_picture()
+  png = Png(save_trophy(resume_match(picture)))
+  spots = spots_within(middle, 450.0, 600).filter(spot => is_solid(picture.dough, spot))
+  dyes = spots.map(spot => picture.dough.dye_at(spot))
+  expect dyes.count(dye => dye is not none) > 50 and Set.of(dyes).size >= 6
+  for i, spot in spots { expect dye_in(png, spot) == dyes[i] }
+}
+
+test "a second file has the drawing as it is by then, even in the middle of a replay" {
+  set_time_limit(300s)
+  tab = open_match()
+  tap(tab, -200.0, 0.0)
+  _ = save_trophy(tab)
+  tab.click("Pea flower")
+  tap(tab, 200.0, 0.0)
+  tap(tab, 0.0, 300.0)
+  tab.click("Undo")
+  png = Png(save_trophy(tab))
+  expect dye_in(png, Point(-200.0, 38.0)) == :sobolo and dye_in(png, Point(-200.0, 0.0)) is none
+  expect dye_in(png, Point(200.0, 38.0)) == :pea_flower and dye_in(png, Point(0.0, 338.0)) is none
 }
