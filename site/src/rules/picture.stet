@@ -1,7 +1,7 @@
 // Everything that undo takes back: the dough, the turn that last shaped it, and the match figures.
 import json { Json }
 import ./dough { Dough }
-import ./knead { kneaded }
+import ./knead { kneaded, point_count }
 import ./point { Point }
 import ./turn { Step, Thump, Turn }
 
@@ -18,7 +18,13 @@ Tally is Json
 
 pub data Picture { dough: Dough = Dough(), turn: Turn? = none, tally: Tally = Tally {} }
 
-pub fn after_step(take dough: Dough, step: Step) -> Dough { kneaded(dough.after_all(step.moves)) }
+pub fn after_step(take dough: Dough, step: Step) -> Dough {
+  claim point_count(result) <= 45_000
+  claim before kneaded(_, limit) { limit == 45_000 }
+  claim last kneaded returned lighter and identical(result, lighter)
+
+  kneaded(dough.after_all(step.moves))
+}
 
 // Where the hand is, or last was.
 pub fn Picture.hand(self) -> Point? { @turn?.hand }
