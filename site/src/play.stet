@@ -41,7 +41,7 @@ task keep_at_pause {
   keep_leftovers()
 }
 
-// A phone may discard a hidden tab without telling it.
+// A phone may discard a hidden tab without telling it, and not every browser hides a closing one.
 task keep_on_leaving {
   window.on_pagehide(_ => keep_leftovers())
   document.on_visibilitychange(_ => keep_leftovers())
