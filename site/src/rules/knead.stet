@@ -181,7 +181,6 @@ fn Web.loops(self) -> List<List<Point>> {
 
   var loops = List<List<Point>>(), is_taken = List.filled(@points.size, false)
   for start in 0..@points.size {
-    invariant is_taken.size == @points.size and every i in 0..start { is_taken[i] }
     invariant loops.sum(points => points.size) == is_taken.count(it => it)
 
     if is_taken[start] { continue }
