@@ -148,6 +148,18 @@ test "leaving a tab that was played in earlier doesn't replace a later drawing" 
   expect color(earlier, -200.0, 38.0) == fufu and color(earlier, 200.0, 38.0) == sobolo
 }
 
+test "a tap in a tab that was left open doesn't wipe out a drawing from another" {
+  set_time_limit(120s)
+  (forgotten, tab) = (open_match(), open_match())
+  tap(tab, -200.0, 0.0)
+  wait(1s)
+  tab.close()
+  tap(forgotten, 200.0, 0.0)
+  forgotten.reload()
+  wait(200ms)
+  expect color(forgotten, -200.0, 38.0) == sobolo and color(forgotten, 200.0, 38.0) == sobolo
+}
+
 test "when storage is full, the page says so, plays on, and leaves the last drawing that fitted" {
   set_time_limit(120s)
   tab = open_match()
