@@ -1,9 +1,13 @@
+import json
+import random
 import test_tabs { BrowserTab, becomes_true, css, role, wait }
 import ./driver {
   color, fold, fufu, hold, open_match, point, resume_match, saved_points, shade_gap, sobolo, survey,
   tap,
 }
 import ./rules/gestures { busy_picture }
+import ./rules/leftovers { Leftovers }
+import ./rules/set_piece { SetPiece }
 
 with test_tabs
 
@@ -158,6 +162,40 @@ test "a tap in a tab that was left open doesn't wipe out a drawing from another"
   forgotten.reload()
   wait(200ms)
   expect color(forgotten, -200.0, 38.0) == sobolo and color(forgotten, 200.0, 38.0) == sobolo
+}
+
+test "whichever tab each turn is played in, no ring is lost from any of them" {
+  set_time_limit(300s)
+  var rng = random.new(each(1, 2, 3))
+  tabs = List.filled_by(3, _ => open_match())
+  places = [-400.0, -200.0, 0.0, 200.0, 400.0]
+  for played, place in places {
+    tab = tabs[rng.below(tabs.size)]
+    tap(tab, place, 0.0)
+    match rng.below(3) {
+      0 => tab.reload()
+      1 => {
+        tab.hide()
+        tab.show()
+      }
+      else => wait(500ms)
+    }
+
+    wait(200ms)
+    for other in tabs {
+      for x in places[..=played] { expect color(other, x, 38.0) == sobolo }
+    }
+  }
+}
+
+test "a tab that slept through another's save catches up when it wakes" {
+  set_time_limit(120s)
+  tab = open_match()
+  tab.hide()
+  tab.store(:local, "leftovers", json.encode(Leftovers(SetPiece.rose.picture())), is_heard: false)
+  tab.show()
+  wait(200ms)
+  expect tab.is_visible("1 rose")
 }
 
 test "when storage is full, the page says so, plays on, and leaves the last drawing that fitted" {
