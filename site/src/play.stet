@@ -14,7 +14,7 @@ import ./rules/swell { Swell }
 import ./rules/turn { Dab, Helping }
 import ./sound
 
-live leftovers = storage.slot("leftovers", Leftovers(Picture {}))
+live leftovers = storage.slot("leftovers", Leftovers(Picture {}), on.outside_change: catch_up())
 
 pub var game = Game(@leftovers.value.picture())
 pub var booth = Booth()
@@ -47,10 +47,24 @@ task keep_on_leaving {
   document.on_visibilitychange(_ => keep_leftovers())
 }
 
+// A tab that's frozen, or left behind by the Back button, isn't told what other tabs save.
+task check_on_waking {
+  document.on_visibilitychange(_ => if not document.hidden { @leftovers.read_again() })
+}
+
 fn keep_leftovers() {
   if not @has_new_play { return }
   @has_new_play = false
   @leftovers.set(Leftovers(@game.picture))
+}
+
+// A tab that kept its old picture would save it over the newer one at its next turn.
+fn catch_up() {
+  newer = @leftovers.found else return
+  @game.substitute(newer.picture())
+  @has_new_play = false
+  cut_to_picture()
+  @booth.notice(:substitution)
 }
 
 pub fn shown_dough() -> Dough {
@@ -100,7 +114,7 @@ pub fn skip_replay() {
 pub fn redo() {
   if not @game.redo() { return }
   show_new_play()
-  @booth.notice(if @game.picture.turn is none { :fresh_mound } else { :redo })
+  @booth.notice(if @has_drawing { :redo } else { :fresh_mound })
 }
 
 pub fn clear() {

@@ -149,7 +149,7 @@ test "leaving a tab that was played in earlier doesn't replace a later drawing" 
   earlier.show()
   earlier.reload()
   wait(200ms)
-  expect color(earlier, -200.0, 38.0) == fufu and color(earlier, 200.0, 38.0) == sobolo
+  expect color(earlier, -200.0, 38.0) == sobolo and color(earlier, 200.0, 38.0) == sobolo
 }
 
 test "a tap in a tab that was left open doesn't wipe out a drawing from another" {
@@ -198,6 +198,31 @@ test "a tab that slept through another's save catches up when it wakes" {
   expect tab.is_visible("1 rose")
 }
 
+test "a drawing that arrives in the middle of a fold isn't thumped, and undo brings the fold back" {
+  set_time_limit(120s)
+  tab = open_match()
+  hold(tab, 300.0, 0.0)
+  tab.store(:local, "leftovers", json.encode(Leftovers(SetPiece.rose.picture())))
+  wait(200ms)
+  expect tab.is_visible("Substitution") and tab.is_visible("I'll wait")
+  tab.pointer_up()
+  wait(1s)
+  expect tab.texts(css(".score b")) == ["6 – 6"] and color(tab, 300.0, 0.0) == fufu
+  tab.click("Undo")
+  wait(200ms)
+  expect tab.texts(css(".score b")) == ["1 – 0"] and color(tab, 300.0, 0.0) == sobolo
+  tab.click("Redo")
+  expect tab.is_visible("1 rose") and tab.is_visible("Decision overturned")
+}
+
+test "the drawing stays on the screen if its saved copy is erased or spoiled" {
+  set_time_limit(120s)
+  tab = resume_match(SetPiece.rose.picture())
+  tab.store(:local, "leftovers", each(none, some("soup")))
+  wait(200ms)
+  expect tab.is_visible("1 rose")
+}
+
 test "when storage is full, the page says so, plays on, and leaves the last drawing that fitted" {
   set_time_limit(120s)
   tab = open_match()
@@ -218,6 +243,19 @@ test "when storage is full, the page says so, plays on, and leaves the last draw
   tab.reload()
   wait(200ms)
   for x in [-200.0, 0.0, 200.0] { expect color(tab, x, 38.0) == sobolo }
+}
+
+test "a drawing that couldn't be saved isn't replaced by the older one that could" {
+  set_time_limit(120s)
+  tab = open_match()
+  tap(tab, -200.0, 0.0)
+  wait(1s)
+  tab.set_storage_full(true)
+  tap(tab, 200.0, 0.0)
+  tab.hide()
+  tab.show()
+  wait(200ms)
+  expect tab.texts(css(".score b")) == ["2 – 2"]
 }
 
 test "a drawing near the limit on points looks the same after a reload" {

@@ -24,6 +24,7 @@ pub table Moment | is_big: Bool | headline: Str         | detail: Str {
   replay         | true         | ""                    | ""
   redo           | true         | "Decision overturned" | "The fold stands"
   fresh_mound    | true         | "Fresh mound"         | "Undo brings the last one back"
+  substitution   | true         | "Substitution"        | "Your latest drawing comes on"
 }
 
 const full_bloom_age = 5

@@ -167,3 +167,7 @@ Kojo: If nobody wants the old one, I did bring soup.
 
 Kojo: Clean dough, same two players.
 Efua*: They could have picked anyone, and they picked each other again.
+
+# substitution
+Efua: Word from the other ground. There's a newer mound, and it's coming on.
+Kojo*: Yaw carried it all the way here, and never spilled a speck.

@@ -174,10 +174,21 @@ pub fn Game.clear(edit self) -> ignorable Bool {
   }
 
   if not @can_clear() { return false }
-  @stop_play()
-  @remember()
-  @picture = Picture {}
+  @substitute(Picture {})
   true
+}
+
+// Brings on a picture that was drawn elsewhere, which can be undone like a turn. A hand that was
+// folding the old one is left resting in the bowl.
+pub fn Game.substitute(edit self, take picture: Picture) {
+  claim identical(@picture, old picture) and is_remembered(old self, self)
+  claim @pestle.hands == old @pestle.hands and @pestle.height == old @pestle.height
+  claim @folding_hand is none and not @pestle.is_due and @undone.is_empty()
+
+  @stop_play()
+  @folding_hand = none
+  @remember()
+  @picture = picture
 }
 
 fn Game.remove_hand(edit self, id: Int) {
