@@ -72,6 +72,16 @@ test "the drawing is still there after a reload, without the turn that was undon
   expect tab.is_disabled("Undo") and tab.is_enabled("Trophy shot")
 }
 
+// A test can't kill its browser. Of a page's areas of storage, only :unsent outlasts that.
+test "at a pause, the drawing is put where a crash can't take it back" {
+  set_time_limit(120s)
+  tab = open_match()
+  tap(tab, 0.0, 0.0)
+  wait(1s)
+  expect tab.stored(:unsent, "leftovers") is some(text)
+    and json.decode<Leftovers>(text).picture().tally.thumps == 1
+}
+
 test "a saved drawing that can't be read gives a fresh mound" {
   set_time_limit(120s)
   tab = open_match()
