@@ -1,6 +1,6 @@
 // Plays the page as a person would, in the dough's own units, and reads its canvases back.
 import json
-import test_tabs { BrowserTab, TestColor, becomes_true, css, open_blank_tab, open_tab, wait }
+import test_tabs { BrowserTab, TestColor, becomes_true, css, open_tab, wait }
 import ./rules/knead { point_count }
 import ./rules/leftovers { Leftovers }
 import ./rules/picture { Picture }
@@ -21,16 +21,16 @@ pub fn open_match() -> BrowserTab {
 
 // Opens the page as it is after a visit that left this picture.
 pub fn resume_match(picture: Picture) -> BrowserTab {
-  tab = open_blank_tab()
-  tab.store(:local, "leftovers", json.encode(Leftovers(picture)))
-  tab.visit("/")
+  tab = open_tab("/")
+  tab.store(:unsent, "leftovers", json.encode(Leftovers(picture)))
+  tab.reload()
   tab.set_frame_rate(20)
   wait(200ms)
   tab
 }
 
 pub fn saved_points(tab: BrowserTab) -> Int {
-  text = tab.stored(:local, "leftovers") else panic("the drawing has been saved")
+  text = tab.stored(:unsent, "leftovers") else panic("the drawing has been saved")
   point_count(json.decode<Leftovers>(text).picture().dough)
 }
 

@@ -14,9 +14,14 @@ import ./rules/swell { Swell }
 import ./rules/turn { Dab, Helping }
 import ./sound
 
-live leftovers = storage.slot("leftovers", Leftovers(Picture {}), on.outside_change: catch_up())
+// This area outlasts a crash, after which the drawing comes back as an outside change.
+live leftovers =
+  storage.slot("leftovers", Leftovers(Picture {}), area: :unsent, on.outside_change: catch_up())
 
-pub var game = Game(@leftovers.value.picture())
+// Earlier versions of the page kept the drawing here.
+live old_leftovers = storage.slot("leftovers", Leftovers(Picture {}))
+
+pub var game = Game((@leftovers.found else @old_leftovers.value).picture())
 pub var booth = Booth()
 pub var dab = Dab { dye: :sobolo }
 pub var ms_since_thump = 0

@@ -1,6 +1,6 @@
 import json
 import random
-import test_tabs { BrowserTab, becomes_true, css, role, wait }
+import test_tabs { BrowserTab, becomes_true, css, open_blank_tab, role, wait }
 import ./driver {
   color, fold, fufu, hold, open_match, point, resume_match, saved_points, shade_gap, sobolo, survey,
   tap,
@@ -82,10 +82,21 @@ test "at a pause, the drawing is put where a crash can't take it back" {
     and json.decode<Leftovers>(text).picture().tally.thumps == 1
 }
 
+test "a drawing that an earlier version saved is taken up, and doesn't return once it's cleared" {
+  set_time_limit(120s)
+  tab = open_blank_tab()
+  tab.store(:local, "leftovers", json.encode(Leftovers(SetPiece.rose.picture())))
+  tab.visit("/")
+  expect tab.is_visible("1 rose")
+  tab.click("Fresh mound")
+  tab.reload()
+  expect tab.is_visible("0 roses")
+}
+
 test "a saved drawing that can't be read gives a fresh mound" {
   set_time_limit(120s)
   tab = open_match()
-  tab.store(:local, "leftovers", "soup")
+  tab.store(:unsent, "leftovers", "soup")
   tab.reload()
   tap(tab, 0.0, 0.0)
   expect color(tab, 0.0, 38.0) == sobolo
@@ -202,7 +213,7 @@ test "a tab that slept through another's save catches up when it wakes" {
   set_time_limit(120s)
   tab = open_match()
   tab.hide()
-  tab.store(:local, "leftovers", json.encode(Leftovers(SetPiece.rose.picture())), is_heard: false)
+  tab.store(:unsent, "leftovers", json.encode(Leftovers(SetPiece.rose.picture())), is_heard: false)
   tab.show()
   wait(200ms)
   expect tab.is_visible("1 rose")
@@ -212,7 +223,7 @@ test "a drawing that arrives in the middle of a fold isn't thumped, and undo bri
   set_time_limit(120s)
   tab = open_match()
   hold(tab, 300.0, 0.0)
-  tab.store(:local, "leftovers", json.encode(Leftovers(SetPiece.rose.picture())))
+  tab.store(:unsent, "leftovers", json.encode(Leftovers(SetPiece.rose.picture())))
   wait(200ms)
   expect tab.is_visible("Substitution") and tab.is_visible("I'll wait")
   tab.pointer_up()
@@ -228,7 +239,7 @@ test "a drawing that arrives in the middle of a fold isn't thumped, and undo bri
 test "the drawing stays on the screen if its saved copy is erased or spoiled" {
   set_time_limit(120s)
   tab = resume_match(SetPiece.rose.picture())
-  tab.store(:local, "leftovers", each(none, some("soup")))
+  tab.store(:unsent, "leftovers", each(none, some("soup")))
   wait(200ms)
   expect tab.is_visible("1 rose")
 }
@@ -238,13 +249,13 @@ test "when storage is full, the page says so, plays on, and leaves the last draw
   tab = open_match()
   tap(tab, -200.0, 0.0)
   wait(1s)
-  fitted = tab.stored(:local, "leftovers")
+  fitted = tab.stored(:unsent, "leftovers")
   expect fitted is not none and tab.texts(role(:alert)).is_empty()
   tab.set_storage_full(true)
   tap(tab, 0.0, 0.0)
   wait(1s)
   expect tab.has_text(role(:alert), "couldn't be saved")
-  expect color(tab, 0.0, 38.0) == sobolo and tab.stored(:local, "leftovers") == fitted
+  expect color(tab, 0.0, 38.0) == sobolo and tab.stored(:unsent, "leftovers") == fitted
 
   tab.set_storage_full(false)
   tap(tab, 200.0, 0.0)
