@@ -279,6 +279,22 @@ test "a drawing that couldn't be saved isn't replaced by the older one that coul
   expect tab.texts(css(".score b")) == ["2 – 2"]
 }
 
+test "a drawing that couldn't be saved is kept on leaving, if there's room by then" {
+  set_time_limit(120s)
+  tab = open_match()
+  tab.set_storage_full(true)
+  tap(tab, 0.0, 0.0)
+  wait(1s)
+  tab.set_storage_full(false)
+  match each(0..3) {
+    0 => tab.reload()
+    1 => tab.hide()
+    else => tab.close()
+  }
+
+  expect color(open_match(), 0.0, 38.0) == sobolo
+}
+
 test "a drawing near the limit on points looks the same after a reload" {
   set_time_limit(600s)
   picture = busy_picture()
