@@ -59,8 +59,11 @@ task check_on_waking {
 
 fn keep_leftovers() {
   if not @has_new_play { return }
-  @has_new_play = false
-  @leftovers.set(Leftovers(@game.picture))
+  drawing = Leftovers(@game.picture)
+
+  // After a failed save, a slot ignores other tabs. Unlike `set`, this won't erase their work.
+  @leftovers.change(saved => saved = drawing)
+  @has_new_play = @leftovers.has_failed
 }
 
 // A tab that kept its old picture would save it over the newer one at its next turn.

@@ -295,6 +295,22 @@ test "a drawing that couldn't be saved is kept on leaving, if there's room by th
   expect color(open_match(), 0.0, 38.0) == sobolo
 }
 
+test "trying a save again doesn't replace a drawing that another tab has saved since" {
+  set_time_limit(120s)
+  tab = open_match()
+  tab.set_storage_full(true)
+  tap(tab, 0.0, 0.0)
+  tab.hide()
+  tab.set_storage_full(false)
+  newer = json.encode(Leftovers(SetPiece.rose.picture()))
+  tab.store(:unsent, "leftovers", newer, is_heard: each(true, false))
+  tab.show()
+  tap(tab, 200.0, 0.0)
+  wait(1s)
+  expect tab.stored(:unsent, "leftovers") == newer
+  expect tab.texts(css(".score b")) == ["2 – 2"] and tab.has_text(role(:alert), "couldn't be saved")
+}
+
 test "a drawing near the limit on points looks the same after a reload" {
   set_time_limit(600s)
   picture = busy_picture()
