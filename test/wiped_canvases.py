@@ -15,7 +15,7 @@ import tempfile
 import threading
 import time
 
-CANVASES = '[...document.querySelectorAll("#dough, #mortar")]'
+CANVASES = '[...document.querySelectorAll("canvas")]'
 PIXELS = f"{CANVASES}.map(canvas => canvas.toDataURL())"
 WIPE = f"""{CANVASES}.forEach(canvas => {{
   canvas.dispatchEvent(new Event("contextlost"));
@@ -80,6 +80,8 @@ def check(page, url):
     for kind in ["keyDown", "keyUp"]:
         page.call("Input.dispatchKeyEvent", type=kind, key=" ")
     wait_until("the pestle lands", lambda: "1 – 1" in page.evaluate("document.body.textContent"))
+    page.call("Input.dispatchKeyEvent", type="keyDown", key="t")
+    wait_until("the trophy is presented", lambda: shows("#trophy"))
     wait_until("the page is still", is_still)
 
     before = page.evaluate(PIXELS)
