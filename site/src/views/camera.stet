@@ -8,6 +8,7 @@ import ../play
 import ../rules/pestle { top }
 import ../rules/point { middle }
 import ../rules/replay { Replay }
+import ./wipes
 
 // The camera sees this many of the dough's units across.
 pub const span = 1260.0
@@ -17,7 +18,7 @@ const dent_ms = 1100
 // Runs the match's clock and paints each frame, for as long as the stage is there.
 pub fn film() {
   (dough, mortar, players) = (pen_of("#dough"), pen_of("#mortar"), pen_of("#players"))
-  var painted = -1
+  var painted = -1, wipes_seen = wipes.count
   var last_ms = await next_frame_ms()
   loop {
     now_ms = await next_frame_ms()
@@ -25,12 +26,14 @@ pub fn film() {
     hands.steer(passed_ms)
     play.advance(passed_ms)
     last_ms = now_ms
-    if refit(mortar) {
+    is_wiped = wipes_seen != wipes.count
+    wipes_seen = wipes.count
+    if refit(mortar) or is_wiped {
       start_over(mortar, span)
       paint_mortar(mortar)
     }
 
-    if refit(dough) or painted != play.revision {
+    if refit(dough) or is_wiped or painted != play.revision {
       start_over(dough, span)
       paint_dough(dough, play.shown_dough())
       painted = play.revision

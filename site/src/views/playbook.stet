@@ -4,6 +4,7 @@ import ../art/bowl { paint_dough }
 import ../art/pen { start_over }
 import ../play
 import ../rules/set_piece { SetPiece }
+import ./wipes
 
 pub view Playbook() {
   <section class="playbook">
@@ -13,6 +14,7 @@ pub view Playbook() {
         count = piece.count_in(play.game.picture.tally)
         <li class.scored={count > 0}>
           <canvas
+            key={wipes.count}
             width="240"
             height="240"
             aria-hidden="true"

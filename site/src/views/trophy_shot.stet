@@ -4,6 +4,7 @@ import icons { Icon }
 import widgets/dialog
 import ../art/trophy { honours_line, paint_trophy, result_line }
 import ../play
+import ./wipes
 
 const usual_title = "Your Turn, My Turn"
 
@@ -16,7 +17,7 @@ pub view TrophyShot(on.close) {
 
   task develop {
     // The tally changes if a thump lands just after the dialog has opened.
-    restart on @title, @tally
+    restart on @title, @tally, wipes.count
 
     await next_draw()
     pen = trophy_canvas()?.get_context("2d") else return
