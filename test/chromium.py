@@ -1,0 +1,84 @@
+"""Drives the built page over Chromium's debugging pipe, for what a page test can't do."""
+import contextlib
+import functools
+import http.server
+import itertools
+import json
+import os
+import subprocess
+import sys
+import tempfile
+import threading
+import time
+
+
+class Chromium:
+    def __init__(self, profile):
+        # Chromium listens on file 3 and answers on file 4. Reduced motion keeps the pestle still.
+        self.process = subprocess.Popen(
+            ["sh", "-c", 'exec timeout 300 "$@" 3<&0 4>&1 </dev/null >/dev/null 2>&1', "sh",
+             os.environ.get("CHROME_PATH") or "chromium", "--headless", "--no-sandbox",
+             "--disable-gpu", "--disable-background-networking", "--force-prefers-reduced-motion",
+             "--remote-debugging-pipe", f"--user-data-dir={profile}"],
+            stdin=subprocess.PIPE, stdout=subprocess.PIPE)
+        self.ids, self.unread, self.session = itertools.count(1), b"", {}
+        tab = self.call("Target.createTarget", url="about:blank")
+        self.session = self.call("Target.attachToTarget", flatten=True, **tab)
+
+    def call(self, method, **params):
+        request = {"id": next(self.ids), "method": method, "params": params, **self.session}
+        self.process.stdin.write(json.dumps(request).encode() + b"\0")
+        self.process.stdin.flush()
+        while True:
+            while b"\0" not in self.unread:
+                self.unread += self.process.stdout.read1(1 << 20) or sys.exit("Chromium has gone")
+            message, self.unread = self.unread.split(b"\0", 1)
+            reply = json.loads(message)
+            if reply.get("id") == request["id"]:
+                return reply["result"]
+
+    def evaluate(self, script):
+        reply = self.call("Runtime.evaluate", expression=script, returnByValue=True)
+        assert "exceptionDetails" not in reply, reply
+        return reply["result"].get("value")
+
+    def shows(self, selector):
+        return self.evaluate(f'document.querySelector("{selector}") !== null')
+
+    def says(self, words):
+        return words in self.evaluate("document.body.textContent")
+
+    def press(self, key, **details):
+        for kind in ["keyDown", "keyUp"]:
+            self.call("Input.dispatchKeyEvent", type=kind, key=key, **details)
+
+    def close(self):
+        self.process.terminate()
+        self.process.wait()
+
+
+def wait_until(what, condition):
+    deadline = time.monotonic() + 40
+    while not condition():
+        if time.monotonic() > deadline:
+            sys.exit(f"Gave up waiting until {what}")
+        time.sleep(0.2)
+
+
+class Files(http.server.SimpleHTTPRequestHandler):
+    def log_message(self, *_):
+        pass
+
+
+@contextlib.contextmanager
+def open_match():
+    """Gives a fresh mound in a new browser, with the focus on the mortar."""
+    files = functools.partial(Files, directory=os.environ["SITE"])
+    server = http.server.ThreadingHTTPServer(("127.0.0.1", 0), files)
+    threading.Thread(target=server.serve_forever, daemon=True).start()
+    with tempfile.TemporaryDirectory(ignore_cleanup_errors=True) as profile:
+        with contextlib.closing(Chromium(profile)) as page:
+            page.call("Page.navigate", url=f"http://127.0.0.1:{server.server_port}/")
+            wait_until("the mortar is painted", lambda: page.shows("#mortar[width]"))
+            page.evaluate('document.querySelector("#bowl").focus()')
+            yield page
