@@ -18,13 +18,13 @@ var outside = Set<Int>()
 var held_arrows = Set<Text>()
 var steered_to = middle
 
-pub fn pointer_down(id: Int, at: Point) {
-  if is_over_mortar(at) { play.press(id, at) } else { _ = @outside.add(id) }
+pub fn pointer_down(id: Int, at: Point, time_stamp: F64) {
+  if is_over_mortar(at) { play.press(id, at, time_stamp) } else { _ = @outside.add(id) }
 }
 
-pub fn pointer_move(id: Int, to: Point) {
+pub fn pointer_move(id: Int, to: Point, time_stamp: F64) {
   @aim = if is_over_mortar(to) { on_dough(to) } else { none }
-  if is_over_mortar(to) and @outside.swap_remove(id) { play.press(id, to) }
+  if is_over_mortar(to) and @outside.swap_remove(id) { play.press(id, to, time_stamp) }
   play.drag(id, to)
 }
 
@@ -45,7 +45,7 @@ pub fn key_down(event: KeyEvent) {
   if event.key.starts_with("Arrow") {
     _ = @held_arrows.add(event.key)
   } else if event.key == " " {
-    if not event.repeat { play.press(keyboard_hand, @steered_to) }
+    if not event.repeat { play.press(keyboard_hand, @steered_to, event.time_stamp) }
   } else {
     return
   }

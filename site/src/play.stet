@@ -79,10 +79,11 @@ pub fn shown_dough() -> Dough {
   @replay?.dough() else @swell?.dough() else @game.picture.dough
 }
 
-pub fn press(id: Int, at: Point) {
+// The beat goes by the event's own time stamp, since a busy page hears of a press late.
+pub fn press(id: Int, at: Point, time_stamp: F64) {
   before = @game.picture.dough
   if @game.pestle.is_falling() { @booth.notice(:close_call) }
-  if @game.press(id, at, @dab) {
+  if @game.press(id, at, @dab, time_stamp.to_int_clamped(low: 0)) {
     swell_from(before, 120)
     sound.dab()
   } else {

@@ -20,7 +20,6 @@ pub type Game {
   // Only one hand folds at a time. Any others just rest in the bowl, and the pestle waits for them.
   pub readonly folding_hand: Int? = none,
   rhythm: Rhythm = Rhythm(),
-  now_ms: Size = 0,
   idle_ms: Size = 0,
 }
   claim @folding_hand is not some(id) or (@pestle.hands.has(id) and @picture.turn is not none)
@@ -41,7 +40,7 @@ pub fn Game.new(take picture: Picture = Picture {}) -> Game {
 pub fn on_dough(at: Point) -> Point { at.kept_within(mound_radius - 15.0) }
 
 // A hand goes into the bowl. Returns true if that begins a turn.
-pub fn Game.press(edit self, id: Int, at: Point, dab: Dab) -> ignorable Bool {
+pub fn Game.press(edit self, id: Int, at: Point, dab: Dab, made_ms: Size) -> ignorable Bool {
   claim @pestle.hands.has(id) and every other in old @pestle.hands { @pestle.hands.has(other) }
   claim @pestle.height >= old @pestle.height
   claim result == (old @folding_hand is none or old @folding_hand == id)
@@ -61,7 +60,7 @@ pub fn Game.press(edit self, id: Int, at: Point, dab: Dab) -> ignorable Bool {
 
   // The pestle follows the hand, so it gives up any thump that it owed the last turn.
   @pestle.call_off()
-  @rhythm.hear(@now_ms)
+  @rhythm.hear(made_ms)
   @remember()
   @picture.begin(Turn(dab, on_dough(at), @rhythm.beat, @picture.last_thump()))
   @folding_hand = id
@@ -124,7 +123,6 @@ pub fn Game.tick(edit self, ms: Size) -> ignorable Bool {
   claim identical(@picture.hand(), old @picture.hand()) and @pestle.hands == old @pestle.hands
   claim identical(@past, old @past) and identical(@undone, old @undone)
 
-  @now_ms += ms
   @idle_ms = if @pestle.sees_hand() or @pestle.is_due { 0 } else { @idle_ms + ms }
   if @is_resting() { @rally = 0 }
   if not @pestle.swing(ms) { return false }
@@ -211,11 +209,18 @@ fn Game.stop_play(edit self) {
 // From any point in a match, a turn of any length can be undone, bit for bit.
 // Each point of the path comes with the time that the hand lingers there. Only the prover uses
 // this.
-pub fn turn_undone(start: Game, dab: Dab, at: Point, path: [(Point, Size)], ms: Size) -> Picture {
+pub fn turn_undone(
+  start: Game,
+  dab: Dab,
+  at: Point,
+  made_ms: Size,
+  path: [(Point, Size)],
+  ms: Size,
+) -> Picture {
   claim if start.pestle.hands.is_empty() { identical(result, start.picture) }
 
   var game = start
-  game.press(1, at, dab)
+  game.press(1, at, dab, made_ms)
   for (to, pause_ms) in path {
     invariant if start.pestle.hands.is_empty() {
       game.pestle.hands == [1] and is_remembered(start, game)

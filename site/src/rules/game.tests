@@ -3,9 +3,9 @@ import ./point { middle }
 
 const red = Dab { dye: :pepper }
 
-// A whole turn, which takes `ms` from this press to the next.
+// A whole turn, which takes `ms`. A run of equal turns is pressed that far apart.
 fn play(edit game: Game, from: Point, to: Point, ms: Size = 2000) {
-  game.press(1, from, red)
+  game.press(1, from, red, game.picture.tally.turns * ms)
   game.drag(1, to)
   game.release(1)
   game.tick(200)
@@ -14,7 +14,7 @@ fn play(edit game: Game, from: Point, to: Point, ms: Size = 2000) {
 
 test "the thump lands where the hand let go, and not where it went in" {
   var game = Game()
-  game.press(1, middle, red)
+  game.press(1, middle, red, 0)
   game.drag(1, Point(100.0, 0.0))
   expect not game.tick(3_600_000)
   expect game.picture.dough.dye_at(Point(100.0, 0.0)) == :pepper
@@ -26,9 +26,9 @@ test "the thump lands where the hand let go, and not where it went in" {
 
 test "a second hand holds up the pestle, but doesn't fold" {
   var game = Game()
-  game.press(1, middle, red)
+  game.press(1, middle, red, 0)
   dabbed = game.picture
-  expect not game.press(2, Point(200.0, 0.0), red)
+  expect not game.press(2, Point(200.0, 0.0), red, 0)
   game.drag(2, middle)
   game.release(1)
   expect not game.tick(60_000) and game.picture == dabbed
@@ -45,7 +45,7 @@ test "a hand that's dragged off the dough stays at its edge" {
 test "a rally survives lingering, and ends after four idle seconds" {
   var game = Game()
   play(edit game, middle, middle, ms: 4199)
-  game.press(1, middle, red)
+  game.press(1, middle, red, 0)
   game.tick(60_000)
   game.release(1)
   game.tick(200)
@@ -66,8 +66,8 @@ test "the tally counts each shape, and a rose only once" {
 
 test "the pestle keeps up with four taps a second" {
   var game = Game()
-  for _ in 0..5 {
-    game.press(1, middle, red)
+  for i in 0..5 {
+    game.press(1, middle, red, 250 * i)
     game.tick(90)
     game.release(1)
     expect game.tick(160)
@@ -77,7 +77,7 @@ test "the pestle keeps up with four taps a second" {
 test "undo reaches back a hundred turns" {
   var game = Game()
   for _ in 0..103 {
-    game.press(1, middle, Dab { dye: none })
+    game.press(1, middle, Dab { dye: none }, 0)
     game.release(1)
   }
 
@@ -107,7 +107,7 @@ test "however three hands mix things up, none is thumped and each undo is exact"
     match input {
       :press(id, place) => {
         _ = hands.add(id)
-        if game.press(id, Point(F64(place) * 40.0, 0.0), red) { snapshots.push(before) }
+        if game.press(id, Point(F64(place) * 40.0, 0.0), red, 0) { snapshots.push(before) }
       }
       :drag(id, place) => game.drag(id, Point(0.0, F64(place) * 40.0))
       :release(id) => {

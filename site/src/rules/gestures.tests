@@ -9,14 +9,14 @@ import ./picture { Picture }
 import ./point { Point, middle }
 import ./turn { Dab, Helping }
 
-// `ms` is the time from this press to the next.
+// A gesture takes `ms`, and a run of equal ones is pressed that far apart.
 pub data Gesture { dab: Dab, path: List<Point>, ms: Size = 2000 }
 
 // Returns the moves that the turns made.
 pub fn play_all(edit game: Game, gestures: [Gesture]) -> ignorable List<Move> {
   var moves = List<Move>()
   for gesture in gestures {
-    game.press(1, gesture.path[0], gesture.dab)
+    game.press(1, gesture.path[0], gesture.dab, game.picture.tally.turns * gesture.ms)
     for point in gesture.path { game.drag(1, point) }
     game.release(1)
     game.tick(gesture.ms)

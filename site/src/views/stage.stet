@@ -13,8 +13,12 @@ pub view Stage() {
     role="application"
     tabindex="0"
     aria-label="The mortar. Steer with the arrow keys, and hold Space to fold."
-    on.pointerdown={if event.button == 0 { hands.pointer_down(event.id, spot_of(event)) }}
-    on.pointermove={hands.pointer_move(event.id, spot_of(event))}
+    on.pointerdown={
+      if event.button == 0 {
+        hands.pointer_down(event.id, spot_of(event), event.time_stamp)
+      }
+    }
+    on.pointermove={hands.pointer_move(event.id, spot_of(event), event.time_stamp)}
     on.pointerup={hands.pointer_up(event.id)}
     on.pointercancel={hands.pointer_lost(event.id)}
     on.lostpointercapture={hands.pointer_lost(event.id)}
