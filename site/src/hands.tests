@@ -1,5 +1,5 @@
 import test_tabs { wait }
-import ./driver { bowl, color, fufu, open_match, sobolo }
+import ./driver { bowl, color, fufu, open_match, point, sobolo }
 
 with test_tabs
 
@@ -28,4 +28,14 @@ test "moving the focus with Space still down neither thumps the hand nor leaves 
   tab.focus("Keys")
   wait(1s)
   expect color(tab, 0.0, 0.0) == sobolo and tab.is_enabled("Undo")
+}
+
+test "Space dabs inside the aiming ring that the mouse has placed" {
+  set_time_limit(120s)
+  tab = open_match()
+  tab.focus(bowl())
+  point(tab, -300.0, 200.0)
+  tab.key_down("space")
+  wait(200ms)
+  expect color(tab, -300.0, 200.0) == sobolo
 }
