@@ -1,4 +1,5 @@
-import test_tabs { wait }
+import random
+import test_tabs { BrowserTab, wait }
 import ./driver { bowl, color, fufu, open_match, point, sobolo }
 
 with test_tabs
@@ -38,4 +39,35 @@ test "Space dabs inside the aiming ring that the mouse has placed" {
   tab.key_down("space")
   wait(200ms)
   expect color(tab, -300.0, 200.0) == sobolo
+}
+
+test "the mouse and the arrows move one aim, but the mouse can't pull a fold that Space holds" {
+  set_time_limit(300s)
+  var rng = random.new(each(1..=4)), x = 0.0, y = 0.0
+  tab = open_match()
+  tab.focus(bowl())
+  for _ in 0..3 {
+    if rng.chance(0.5) {
+      x = -300.0 * rng.float()
+      y = 300.0 * rng.float()
+      point(tab, x, y)
+    } else {
+      x += steer_right(tab)
+    }
+  }
+
+  tab.key_down("space")
+  wait(200ms)
+  expect color(tab, x, y) == sobolo
+  point(tab, 0.0, -400.0)
+  x += steer_right(tab)
+  expect color(tab, x, y) == sobolo and color(tab, 70.0, -400.0) == fufu
+}
+
+// Returns how far that moves the hand.
+fn steer_right(tab: BrowserTab) -> F64 {
+  tab.key_down("right")
+  wait(200ms)
+  tab.key_up("right")
+  70.0
 }
