@@ -42,6 +42,9 @@ pub fn stop_aiming() { @aim = none }
 
 pub fn key_down(event: KeyEvent) {
   if event.ctrl or event.alt or event.meta { return }
+
+  // The keys start from the aiming ring, which shows while the bowl is empty.
+  if @aim is some(aim) and not play.game.pestle.sees_hand() { @steered_to = aim }
   if event.key.starts_with("Arrow") {
     _ = @held_arrows.add(event.key)
   } else if event.key == " " {
