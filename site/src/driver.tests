@@ -34,6 +34,8 @@ pub fn saved_points(tab: BrowserTab) -> Int {
   point_count(json.decode<Leftovers>(text).picture().dough)
 }
 
+pub fn score(tab: BrowserTab) -> Text { tab.texts(css(".score b")).join(" ") }
+
 // Converts a distance from the middle of the mortar to pixels from the stage's edge.
 pub fn pixels(tab: BrowserTab, units: F64) -> F64 {
   (units / 1260.0 + 0.5) * tab.bounding_box(bowl()).width

@@ -1,6 +1,6 @@
 import random
 import test_tabs { BrowserTab, wait }
-import ./driver { bowl, color, fufu, open_match, point, sobolo }
+import ./driver { bowl, color, fufu, hold, is_covered, open_match, point, score, sobolo, tap }
 
 with test_tabs
 
@@ -29,6 +29,40 @@ test "moving the focus with Space still down neither thumps the hand nor leaves 
   tab.focus("Keys")
   wait(1s)
   expect color(tab, 0.0, 0.0) == sobolo and tab.is_enabled("Undo")
+}
+
+test "a fold isn't thumped if Space was interrupted during it, but the next turn is" {
+  set_time_limit(120s)
+  tab = open_match()
+  hold(tab, -400.0, 0.0)
+  point(tab, -350.0, 0.0)
+  tab.key_down("space")
+  tab.press("tab")
+  point(tab, -260.0, 0.0)
+  tab.pointer_up()
+  for _ in 0..100 {
+    wait(50ms)
+    expect is_covered(tab, 480.0, -470.0)
+  }
+
+  expect score(tab) == "1 – 0" and color(tab, -260.0, 0.0) == sobolo
+  tab.key_up("space")
+  tap(tab, 0.0, 200.0)
+  expect score(tab) == "2 – 1"
+}
+
+test "moving the focus costs no thump unless Space is down" {
+  set_time_limit(120s)
+  tab = open_match()
+  hold(tab, -100.0, 0.0)
+  point(tab, 0.0, 0.0)
+  if each(false, true) { tab.press("space") }
+  expect tab.is_focused(bowl())
+  tab.press("tab")
+  expect not tab.is_focused(bowl())
+  tab.pointer_up()
+  wait(600ms)
+  expect score(tab) == "1 – 1"
 }
 
 test "Space dabs inside the aiming ring that the mouse has placed" {
