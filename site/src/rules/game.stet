@@ -236,6 +236,36 @@ pub fn turn_undone(
   game.picture
 }
 
+pub type Event =
+  | press(id: Int, at: Point, dab: Dab, made_ms: Size)
+  | drag(id: Int, to: Point)
+  | release(id: Int)
+  | interrupt(id: Int)
+  | tick(ms: Size)
+
+// Once any hand has been interrupted, nothing that the hands do brings the pestle down, short of
+// starting another turn. Only the prover uses this.
+pub fn dips_after_interruption(start: Game, hand: Int, events: [Event]) -> Bool {
+  claim if start.pestle.hands.has(hand) { not result }
+
+  var game = start
+  game.interrupt(hand)
+  for event in events {
+    height = game.pestle.height
+    match event {
+      :press(id, at, dab, made_ms) => if game.press(id, at, dab, made_ms) { return false }
+      :drag(id, to) => game.drag(id, to)
+      :release(id) => game.release(id)
+      :interrupt(id) => game.interrupt(id)
+      :tick(ms) => if game.tick(ms) { return true }
+    }
+
+    if game.pestle.height < height { return true }
+  }
+
+  false
+}
+
 spec fn has_same_pictures(before: Game, after: Game) -> Bool {
   identical(after.picture, before.picture)
     and identical(after.past, before.past)

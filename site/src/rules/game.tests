@@ -128,3 +128,30 @@ test "however three hands mix things up, none is thumped and each undo is exact"
     }
   }
 }
+
+type Contact = press | release | interrupt
+
+test "a turn is thumped just if no hand that was in the bowl was interrupted during it" (
+  contacts: List<(Contact, Hand)>,
+) {
+  var game = Game(), hands = Set<Int>(), is_earned = false
+  for (contact, id) in contacts {
+    match contact {
+      :press => {
+        _ = hands.add(id)
+        if game.press(id, middle, Dab { dye: none }, 0) { is_earned = true }
+      }
+      :release => {
+        _ = hands.swap_remove(id)
+        game.release(id)
+      }
+      :interrupt => {
+        if hands.swap_remove(id) { is_earned = false }
+        game.interrupt(id)
+      }
+    }
+  }
+
+  for id in hands { game.release(id) }
+  expect game.tick(200) == is_earned
+}
