@@ -19,12 +19,14 @@ pub type Game {
   pub readonly rally: Int = 0,
   // Only one hand folds at a time. Any others just rest in the bowl, and the pestle waits for them.
   pub readonly folding_hand: Int? = none,
+  // Whether any hand has been interrupted since the latest turn began.
+  pub readonly was_interrupted: Bool = false,
   rhythm: Rhythm = Rhythm(),
   idle_ms: Size = 0,
 }
   claim @folding_hand is not some(id) or (@pestle.hands.has(id) and @picture.turn is not none)
   // A thump is only ever owed to the latest turn, after its fold, and no turn is thumped twice.
-  claim if @pestle.is_due { @folding_hand is none }
+  claim if @pestle.is_due { @folding_hand is none and not @was_interrupted }
   claim if @pestle.is_due or @folding_hand is not none {
     @picture.turn is some(turn) and not turn.has_landed and @undone.is_empty()
   }
@@ -49,7 +51,7 @@ pub fn Game.press(edit self, id: Int, at: Point, dab: Dab, made_ms: Size) -> ign
 
   // A new turn gives up the thump that was owed, and ends what could be redone.
   claim if result {
-    @folding_hand == id and not @pestle.is_due and @undone.is_empty()
+    @folding_hand == id and not @pestle.is_due and not @was_interrupted and @undone.is_empty()
   }
 
   claim if result { identical(@picture.hand(), some(on_dough(at))) }
@@ -64,6 +66,7 @@ pub fn Game.press(edit self, id: Int, at: Point, dab: Dab, made_ms: Size) -> ign
   @remember()
   @picture.begin(Turn(dab, on_dough(at), @rhythm.beat, @picture.last_thump()))
   @folding_hand = id
+  @was_interrupted = false
   true
 }
 
@@ -78,9 +81,10 @@ pub fn Game.drag(edit self, id: Int, to: Point) {
   if @folding_hand == id { @picture.drag(on_dough(to)) }
 }
 
-// A hand lets go and leaves the bowl. If it was folding, it's now the pestle's turn.
+// A hand lets go and leaves the bowl. If it was folding, it's now the pestle's turn, unless a hand
+// that was interrupted may still be there.
 pub fn Game.release(edit self, id: Int) {
-  claim if old @folding_hand == id { @pestle.is_due }
+  claim if old @folding_hand == id { @pestle.is_due == not old @was_interrupted }
 
   // A resting hand's leaving neither calls for a thump nor loses one.
   claim if old @folding_hand != id { is_same_turn(old self, self) }
@@ -89,12 +93,12 @@ pub fn Game.release(edit self, id: Int) {
 
   was_folding = @folding_hand == id
   @remove_hand(id)
-  if was_folding { @pestle.call() }
+  if was_folding and not @was_interrupted { @pestle.call() }
 }
 
-// The page can no longer follow a hand, which may not have let go. So no thump is called for.
+// The page can no longer follow a hand, which may not have let go. So this turn gets no thump.
 pub fn Game.interrupt(edit self, id: Int) {
-  claim if old @pestle.hands.has(id) { not @pestle.is_due }
+  claim if old @pestle.hands.has(id) { not @pestle.is_due and @was_interrupted }
   claim if old @folding_hand != id { @folding_hand == old @folding_hand }
 
   // A browser also reports a pointer as lost just after it has let go, which mustn't cost a thump.
@@ -102,7 +106,9 @@ pub fn Game.interrupt(edit self, id: Int) {
   claim has_only_left(id, old self, self)
   claim @pestle.height == old @pestle.height and has_same_pictures(old self, self)
 
-  if @pestle.hands.has(id) { @pestle.call_off() }
+  if not @pestle.hands.has(id) { return }
+  @pestle.call_off()
+  @was_interrupted = true
   @remove_hand(id)
 }
 
@@ -251,6 +257,8 @@ pub fn dips_after_interruption(start: Game, hand: Int, events: [Event]) -> Bool 
   var game = start
   game.interrupt(hand)
   for event in events {
+    invariant if start.pestle.hands.has(hand) { game.was_interrupted }
+
     height = game.pestle.height
     match event {
       :press(id, at, dab, made_ms) => if game.press(id, at, dab, made_ms) { return false }
@@ -273,7 +281,9 @@ spec fn has_same_pictures(before: Game, after: Game) -> Bool {
 }
 
 spec fn is_same_turn(before: Game, after: Game) -> Bool {
-  after.folding_hand == before.folding_hand and after.pestle.is_due == before.pestle.is_due
+  after.folding_hand == before.folding_hand
+    and after.pestle.is_due == before.pestle.is_due
+    and after.was_interrupted == before.was_interrupted
 }
 
 spec fn has_only_left(id: Int, before: Game, after: Game) -> Bool {
