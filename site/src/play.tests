@@ -2,8 +2,8 @@ import json
 import random
 import test_tabs { BrowserTab, becomes_true, css, open_blank_tab, role, wait }
 import ./driver {
-  color, fold, fufu, hold, open_match, point, resume_match, saved_points, shade_gap, sobolo, survey,
-  tap,
+  color, fold, fufu, hold, open_match, point, resume_match, saved_points, score, shade_gap, sobolo,
+  survey, tap,
 }
 import ./rules/gestures { busy_picture }
 import ./rules/leftovers { Leftovers }
@@ -157,6 +157,41 @@ test "an undo, a redo or a fresh mound is kept, even just before a reload" {
   tab.click(button)
   tab.reload()
   expect tab.texts(css(".score b")) == [score]
+}
+
+test "a cleared drawing outlasts any number of reloads, and Undo brings it back for good" {
+  set_time_limit(120s)
+  tab = open_match()
+  places = [-300.0, 0.0, 300.0]
+  for x in places { tap(tab, x, 0.0) }
+  tab.click("Fresh mound")
+  tab.reload()
+  tab.reload()
+  wait(200ms)
+  expect score(tab) == "0 – 0"
+  for x in places { expect color(tab, x, 38.0) == fufu }
+  tab.click("Undo")
+  for _ in 0..2 {
+    wait(200ms)
+    expect score(tab) == "3 – 3"
+    for x in places { expect color(tab, x, 38.0) == sobolo }
+    tab.reload()
+  }
+}
+
+test "the drawing that was cleared last is the one that's kept, and Redo clears it again" {
+  set_time_limit(120s)
+  tab = open_match()
+  for x in [-300.0, 0.0, 300.0] { tap(tab, x, 0.0) }
+  tab.click("Fresh mound")
+  fold(tab, 0.0, 0.0, 100.0, 0.0)
+  for button in ["Fresh mound", "Redo"] {
+    tab.click(button)
+    tab.reload()
+    expect score(tab) == "0 – 0"
+    tab.click("Undo")
+    expect score(tab) == "1 – 1" and tab.is_visible("1 petal") and tab.is_disabled("Undo")
+  }
 }
 
 test "leaving a tab that was played in earlier doesn't replace a later drawing" {
