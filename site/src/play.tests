@@ -194,6 +194,45 @@ test "the drawing that was cleared last is the one that's kept, and Redo clears 
   }
 }
 
+test "however a fresh mound is left, one Undo in any tab brings back what it replaced" {
+  set_time_limit(300s)
+  var rng = random.new(each(1, 2, 3))
+  tabs = List.filled_by(2, _ => open_match())
+  for tab in tabs { tab.set_frame_rate(5) }
+  for turns in 1..=4 {
+    tab = tabs[rng.below(2)]
+    tap(tab, 200.0 * F64(turns) - 500.0, 0.0)
+    if rng.chance(0.5) { wait(1s) }
+    tab.click("Fresh mound")
+    for _ in 0..rng.below(4) { dither(tab, edit rng) }
+    wait(1s)
+
+    next = tabs[rng.below(2)]
+    if rng.chance(0.5) { next.reload() }
+    expect score(next) == "0 – 0"
+    next.click("Undo")
+    expect score(next) == "{turns} – {turns}"
+    wait(1s)
+  }
+}
+
+// Does something that leaves the mound as it was.
+fn dither(tab: BrowserTab, edit rng: random.Rng) {
+  match rng.below(4) {
+    0 => tab.reload()
+    1 => wait(1s)
+    2 => {
+      tab.click("Undo")
+      tab.click("Redo")
+    }
+    else => {
+      tap(tab, 0.0, 300.0)
+      wait(1s)
+      tab.click("Undo")
+    }
+  }
+}
+
 test "leaving a tab that was played in earlier doesn't replace a later drawing" {
   set_time_limit(120s)
   (earlier, later) = (open_match(), open_match())
