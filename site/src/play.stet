@@ -21,7 +21,7 @@ live leftovers =
 // Earlier versions of the page kept the drawing here.
 live old_leftovers = storage.slot("leftovers", Leftovers(Picture {}))
 
-pub var game = Game((@leftovers.found else @old_leftovers.value).picture())
+pub var game = (@leftovers.found else @old_leftovers.value).game()
 pub var booth = Booth()
 pub var dab = Dab { dye: :sobolo }
 pub var ms_since_thump = 0
@@ -59,7 +59,7 @@ task check_on_waking {
 
 fn keep_leftovers() {
   if not @has_new_play { return }
-  drawing = Leftovers(@game.picture)
+  drawing = Leftovers.from_game(@game)
 
   // After a failed save, a slot ignores other tabs. Unlike `set`, this won't erase their work.
   @leftovers.change(saved => saved = drawing)
@@ -69,7 +69,7 @@ fn keep_leftovers() {
 // A tab that kept its old picture would save it over the newer one at its next turn.
 fn catch_up() {
   newer = @leftovers.found else return
-  @game.substitute(newer.picture())
+  newer.bring_on(edit @game)
   @has_new_play = false
   cut_to_picture()
   @booth.notice(:substitution)

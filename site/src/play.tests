@@ -91,6 +91,8 @@ test "a drawing that an earlier version saved is taken up, and doesn't return on
   tab.click("Fresh mound")
   tab.reload()
   expect tab.is_visible("0 roses")
+  tab.click("Undo")
+  expect tab.is_visible("1 rose")
 }
 
 test "a saved drawing that can't be read gives a fresh mound" {
@@ -338,6 +340,15 @@ test "when storage is full, the page says so, plays on, and leaves the last draw
   tab.reload()
   wait(200ms)
   for x in [-200.0, 0.0, 200.0] { expect color(tab, x, 38.0) == sobolo }
+}
+
+test "a fresh mound that can't be saved leaves the saved drawing as it was" {
+  set_time_limit(120s)
+  tab = resume_match(SetPiece.rose.picture())
+  tab.set_storage_full(true)
+  tab.click("Fresh mound")
+  tab.reload()
+  expect tab.is_visible("1 rose")
 }
 
 test "a drawing that couldn't be saved isn't replaced by the older one that could" {

@@ -145,6 +145,12 @@ pub fn Game.can_redo(self) -> Bool { not @pestle.sees_hand() and not @undone.is_
 
 pub fn Game.can_clear(self) -> Bool { not @pestle.sees_hand() and @picture.tally.turns > 0 }
 
+// The drawing that a fresh mound replaced, until a turn is played on it.
+pub fn Game.cleared_drawing(self) -> read Picture? {
+  if @picture.tally.turns > 0 { return none }
+  @past.last_where(picture => picture.tally.turns > 0)
+}
+
 pub fn Game.undo(edit self) -> ignorable Bool {
   claim result == (old @pestle.hands.is_empty() and old @past.size > 0)
   claim if result { is_one_back(old self, self) } else { identical(self, old self) }

@@ -2,6 +2,7 @@
 import json { Json }
 import ./dough { Dough, Layer }
 import ./dye { Dye }
+import ./game { Game }
 import ./outline { Outline }
 import ./picture { Picture, Tally }
 import ./point { Point }
@@ -14,7 +15,8 @@ type Coordinate = Int where -furthest <= it <= furthest
 data Patch { dye: Dye, points: List<(Coordinate, Coordinate)> }
 Patch is Json
 
-pub type Leftovers { patches: List<Patch>, tally: Tally }
+// A fresh mound is kept as the drawing that it replaced, marked as cleared.
+pub type Leftovers { patches: List<Patch>, tally: Tally, is_cleared: Bool = false }
 pub Leftovers is Json
 
 pub fn Leftovers.new(picture: Picture) -> Leftovers {
@@ -39,6 +41,40 @@ pub fn Leftovers.picture(self) -> Picture {
   })
 
   Picture { dough: Dough { layers }, tally: @tally }
+}
+
+pub fn Leftovers.from_game(game: Game) -> Leftovers {
+  cleared = game.cleared_drawing() else return Leftovers(game.picture)
+  Leftovers { ..Leftovers(cleared), is_cleared: true }
+}
+
+// The match as a later visit finds it.
+pub fn Leftovers.game(self) -> Game {
+  var game = Game(@picture())
+  if @is_cleared { game.clear() }
+  game
+}
+
+// Brings these on in a match that's under way. A cleared drawing that the match isn't showing comes
+// on first, so that it's one undo away here too.
+pub fn Leftovers.bring_on(self, edit game: Game) {
+  is_showing = @is_cleared and self == Leftovers { ..Leftovers(game.picture), is_cleared: true }
+  if not is_showing { game.substitute(@picture()) }
+  if @is_cleared { game.substitute(Picture {}) }
+}
+
+// From any point in a match, a fresh mound is still fresh on the next visit, and one undo gives
+// just the drawing that would have been kept without it. Only the prover uses this.
+pub fn visit_after_clearing(start: Game) -> (Picture, Picture) {
+  claim if start.can_clear() { identical(result.0, Picture {}) }
+  claim if start.can_clear() { identical(result.1, Leftovers(start.picture).picture()) }
+
+  var game = start
+  game.clear()
+  var next = Leftovers.from_game(game).game()
+  found = next.picture
+  next.undo()
+  (found, next.picture)
 }
 
 fn Patch.outline(self) -> Outline {
