@@ -1,6 +1,6 @@
-import test_tabs { css, wait }
+import test_tabs { BrowserTab, css, wait }
 import ./driver {
-  bowl, color, fold, fufu, hold, is_covered, open_match, pixels, point, sobolo, tap,
+  beat, bowl, color, fold, fufu, hold, is_covered, open_match, pixels, point, score, sobolo, tap,
 }
 
 with test_tabs
@@ -71,6 +71,46 @@ test "a press on the grass does nothing until it slides into the mortar" {
   point(tab, -400.0, 0.0)
   wait(300ms)
   expect color(tab, -400.0, 0.0) == sobolo
+}
+
+fn line_out(tab: BrowserTab, from: Int, to: Int) -> List<Text> {
+  var colors = List<Text>()
+  for x in from..to { colors.push(color(tab, F64(x), 0.0)) }
+  colors
+}
+
+test "one late tap neither swamps a rose nor starts another" {
+  set_time_limit(120s)
+  tab = open_match()
+  tab.set_frame_rate(60)
+  point(tab, 0.0, 0.0)
+  for _ in 0..6 { beat(tab, 100ms, 300ms) }
+  beat(tab, 280ms, 300ms)
+
+  // Two small dabs push the rose's pale eye out to 21. A whole one would push it past 44.
+  tab.pointer_down()
+  wait(100ms)
+  expect line_out(tab, 0, 18).all(shade => shade == sobolo)
+  expect line_out(tab, 20, 24).any(shade => shade != sobolo)
+  tab.pointer_up()
+  wait(200ms)
+  for _ in 0..2 { beat(tab, 100ms, 300ms) }
+  expect score(tab) == "10 – 9" and tab.is_visible("1 rose")
+}
+
+test "five taps a second grow a rose, and are thumped from the third on" {
+  set_time_limit(120s)
+  tab = open_match()
+  tab.set_frame_rate(60)
+  point(tab, 0.0, 0.0)
+  for _ in 0..10 { beat(tab, 80ms, 200ms) }
+  wait(400ms)
+  expect score(tab) is "10 – 8" | "10 – 9" | "10 – 10"
+  expect tab.is_visible("1 rose")
+
+  // A line out from its heart crosses several petals, with plain fufu between them.
+  shades = line_out(tab, 0, 200).filter(shade => shade == sobolo or shade == fufu)
+  expect List.filled_by(shades.size - 1, i => shades[i] != shades[i + 1]).count(it => it) >= 8
 }
 
 test "the page fits a phone, and a short laptop screen without scrolling" {

@@ -60,6 +60,14 @@ pub fn fold(tab: BrowserTab, x: F64, y: F64, to_x: F64, to_y: F64) {
 
 pub fn tap(tab: BrowserTab, x: F64, y: F64) { fold(tab, x, y, x, y) }
 
+// Taps wherever the mouse is, and waits until the next tap is due.
+pub fn beat(tab: BrowserTab, held: Duration, apart: Duration) {
+  tab.pointer_down()
+  wait(held)
+  tab.pointer_up()
+  wait(apart - held)
+}
+
 pub fn color(tab: BrowserTab, x: F64, y: F64, canvas: Str = "#dough") -> Text {
   pixel = tab.color_at(css(canvas), pixels(tab, x), pixels(tab, y))
   "#{pixel.r.hex(2)}{pixel.g.hex(2)}{pixel.b.hex(2)}"
