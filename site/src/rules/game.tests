@@ -155,3 +155,62 @@ test "a turn is thumped just if no hand that was in the bowl was interrupted dur
   for id in hands { game.release(id) }
   expect game.tick(200) == is_earned
 }
+
+type Tempo = Int where 200 <= it <= 1600
+type Ending = thumped | late | interrupted
+type Endings = List<Ending> where it.size <= 10
+
+// Returns the radius of the tap's dab.
+fn tap(
+  edit game: Game,
+  made_ms: Size,
+  ending: Ending = :thumped,
+  at: Point = middle,
+) -> ignorable F64 {
+  game.press(1, at, red, made_ms)
+  if ending == :interrupted { game.interrupt(1) } else { game.release(1) }
+  game.tick(if ending == :late { 20 } else { 150 })
+  turn = game.picture.turn else panic("a turn has just been played")
+  :spread(dab) = turn.steps[0].moves[0] else panic("a turn starts with its dab")
+  dab.radius
+}
+
+test "steady taps on one spot make one rose of small dabs, whichever thumps are missed" (
+  apart_ms: Tempo,
+  endings: Endings,
+) {
+  var game = Game(), petalled = 0
+  for i, ending in endings {
+    expect tap(edit game, i * apart_ms, ending).is_near(if i < 2 { 44.0 } else { 14.7 }, 0.1)
+    if i >= 2 and ending == :thumped {
+      petalled += 1
+      expect game.picture.turn?.rose_age() == petalled
+    }
+
+    expect game.picture.tally.roses == min(petalled, 1)
+  }
+
+  expect game.picture.tally.thumps == endings.count(ending => ending == :thumped)
+}
+
+type FrameRate = Int where 30 <= it <= 144
+type QuickTempo = Int where 200 <= it <= 400
+
+test "from the third tap on, the pestle keeps up with five a second, wherever the frames fall" (
+  apart_ms: QuickTempo,
+  rate: FrameRate,
+  phase_ms: u8,
+) {
+  var game = Game(), unseen_ms = 0
+  for i in 0..8 {
+    game.press(1, middle, Dab { dye: none }, i * apart_ms)
+    for ms in 0..apart_ms {
+      if ms == 80 { game.release(1) }
+      unseen_ms += 1
+      is_frame = (i * apart_ms + ms + phase_ms) * rate % 1000 < rate
+      if is_frame { game.tick(replace(edit unseen_ms, 0)) }
+    }
+
+    expect i < 2 or game.picture.turn?.has_landed == true
+  }
+}
