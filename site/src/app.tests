@@ -108,9 +108,9 @@ test "five taps a second grow a rose, and are thumped from the third on" {
   expect score(tab) is "10 – 8" | "10 – 9" | "10 – 10"
   expect tab.is_visible("1 rose")
 
-  // A line out from its heart crosses several petals, with plain fufu between them.
-  shades = line_out(tab, 0, 200).filter(shade => shade == sobolo or shade == fufu)
-  expect List.filled_by(shades.size - 1, i => shades[i] != shades[i + 1]).count(it => it) >= 8
+  // A line out from its heart crosses several petals, whose edges are thinner than a pixel.
+  is_petal = line_out(tab, 0, 200).map(shade => shade == sobolo)
+  expect List.filled_by(199, i => is_petal[i] != is_petal[i + 1]).count(it => it) >= 8
 }
 
 test "the page fits a phone, and a short laptop screen without scrolling" {

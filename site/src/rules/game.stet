@@ -64,7 +64,7 @@ pub fn Game.press(edit self, id: Int, at: Point, dab: Dab, made_ms: Size) -> ign
   @pestle.call_off()
   @rhythm.hear(made_ms)
   @remember()
-  @picture.begin(Turn(dab, on_dough(at), @rhythm.beat, @picture.last_thump()))
+  @picture.begin(Turn(dab, on_dough(at), @rhythm.beat, @picture.last_spot()))
   @folding_hand = id
   @was_interrupted = false
   true
@@ -93,7 +93,7 @@ pub fn Game.release(edit self, id: Int) {
 
   was_folding = @folding_hand == id
   @remove_hand(id)
-  if was_folding and not @was_interrupted { @pestle.call() }
+  if was_folding and not @was_interrupted { @pestle.call(is_hurried: @rhythm.is_quick()) }
 }
 
 // The page can no longer follow a hand, which may not have let go. So this turn gets no thump.
@@ -117,7 +117,12 @@ pub fn Game.tick(edit self, ms: Size) -> ignorable Bool {
   claim if old @pestle.sees_hand() { not result and @pestle.height >= old @pestle.height }
   claim if old @pestle.sees_hand() { @rally == old @rally }
   claim result or identical(@picture, old @picture)
-  claim if result { identical(@picture.last_thump()?.at, old @picture.hand()) }
+  claim if result {
+    @picture.turn is some(turn)
+      and turn.has_landed
+      and identical(some(turn.hand), old @picture.hand())
+  }
+
   claim if old @pestle.is_falling() and ms >= 143 { result }
   claim if old @pestle.is_falling() and ms > 0 { result or @pestle.height < old @pestle.height }
   claim if result {

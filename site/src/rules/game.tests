@@ -39,7 +39,9 @@ test "a second hand holds up the pestle, but doesn't fold" {
 test "a hand that's dragged off the dough stays at its edge" {
   var game = Game()
   play(edit game, Point(400.0, 0.0), Point(9000.0, 0.0))
-  expect game.picture.last_thump() is some(thump) and thump.at.distance(Point(485.0, 0.0)) < 0.001
+  expect game.picture.turn is some(turn)
+    and turn.has_landed
+    and turn.hand.distance(Point(485.0, 0.0)) < 0.001
 }
 
 test "a rally survives lingering, and ends after four idle seconds" {
@@ -213,4 +215,39 @@ test "from the third tap on, the pestle keeps up with five a second, wherever th
 
     expect i < 2 or game.picture.turn?.has_landed == true
   }
+}
+
+test "the pestle only hurries for a quick beat, and still pulls out for an early hand" {
+  (apart_ms, taps, swing_ms) = each((200, 1, 143), (200, 2, 84), (500, 2, 143))
+  var game = Game()
+  for i in 0..taps { tap(edit game, i * apart_ms) }
+  game.press(1, middle, red, taps * apart_ms)
+  game.tick(80)
+  game.release(1)
+  expect not game.tick(swing_ms - 1)
+  is_early = each(false, true)
+  if is_early { game.press(1, middle, red, (taps + 1) * apart_ms) }
+  expect game.tick(1) == not is_early
+}
+
+type Upset = lost_beat | moved_off | undo | redo | fresh_mound | substitution
+
+test "a rose is ended by a lost beat, a move or a stop in play, whether or not a thump was missed" {
+  (upset, ending) = (each(Upset.all), each(Ending.all))
+  var game = Game()
+  for i in 0..4 { tap(edit game, 300 * i) }
+  at = if upset == :moved_off { Point(80.0, 0.0) } else { middle }
+  made_ms = if upset == :lost_beat { 1400 } else { 1200 }
+  tap(edit game, made_ms, ending, at)
+  match upset {
+    :undo => expect game.undo()
+    :redo => expect game.undo() and game.redo()
+    :fresh_mound => expect game.clear() and game.undo()
+    :substitution => game.substitute(copy game.picture)
+    :lost_beat | :moved_off => {}
+  }
+
+  expect tap(edit game, made_ms + 300) == 44.0 and game.picture.tally.roses == 1
+  for i in 2..5 { tap(edit game, made_ms + 300 * i) }
+  expect game.picture.tally.roses == 2
 }

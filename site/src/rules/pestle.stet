@@ -8,9 +8,11 @@ pub type Height = Int where 0 <= it <= top
 pub const clearance = 800
 
 // These are in heights a millisecond, so a swing takes 143 ms and a lift takes 250.
-// That lets the pestle keep up with four taps a second.
 const fall_speed = 7
 const lift_speed = 4
+
+// A hurried swing takes 84 ms. Five taps a second leave 120, of which a slow frame may waste 33.
+const hurried_fall_speed = 12
 
 // The pestle stays in the dough for a moment, so that the thump can be seen.
 const dwell_ms = 90
@@ -20,6 +22,7 @@ pub type Pestle {
   pub readonly hands: List<Int> = [],
   pub readonly height: Height = top,
   pub readonly is_due: Bool = false,
+  is_hurried: Bool = false,
   dwell_left: Size = 0,
 }
   claim @hands.is_empty() or @height >= clearance
@@ -58,7 +61,10 @@ pub fn Pestle.hand_out(edit self, id: Int) {
 }
 
 // Asks for one thump, which will come once the bowl is empty.
-pub fn Pestle.call(edit self) { @is_due = true }
+pub fn Pestle.call(edit self, is_hurried: Bool = false) {
+  @is_due = true
+  @is_hurried = is_hurried
+}
 
 pub fn Pestle.call_off(edit self) { @is_due = false }
 
@@ -79,7 +85,8 @@ pub fn Pestle.swing(edit self, ms: Size) -> Bool {
     return false
   }
 
-  @height = max(@height - ms * fall_speed, 0)
+  fallen = if @is_hurried { ms * hurried_fall_speed } else { ms * fall_speed }
+  @height = max(@height - fallen, 0)
   if @height > 0 { return false }
   @is_due = false
   @dwell_left = dwell_ms

@@ -3,7 +3,7 @@ import json { Json }
 import ./dough { Dough }
 import ./knead { kneaded, point_count }
 import ./point { Point }
-import ./turn { Step, Thump, Turn }
+import ./turn { Spot, Step, Turn }
 
 pub data Tally {
   turns: Int = 0,
@@ -29,9 +29,9 @@ pub fn after_step(take dough: Dough, step: Step) -> Dough {
 // Where the hand is, or last was.
 pub fn Picture.hand(self) -> Point? { @turn?.hand }
 
-pub fn Picture.last_thump(self) -> Thump? {
+pub fn Picture.last_spot(self) -> Spot? {
   turn = try @turn
-  if turn.has_landed { Thump { at: turn.hand, rose_age: turn.rose_age() } } else { none }
+  Spot { at: turn.hand, rose_age: turn.rose_age() }
 }
 
 pub fn Picture.begin(edit self, take turn: Turn) {

@@ -2,6 +2,9 @@
 
 const slowest_beat_ms = 1600
 
+// After a gap of less than this, the next press may be only a fifth of a second away.
+const quick_beat_ms = 300
+
 // A gap may differ from the one before it by this much, and still be in time.
 const leeway_percent = 30
 
@@ -16,6 +19,8 @@ pub fn Rhythm.hear(edit self, now_ms: Size) {
   @last_ms = now_ms
   @gap_ms = gap_ms
 }
+
+pub fn Rhythm.is_quick(self) -> Bool { @beat > 0 and @gap_ms is some(gap) and gap < quick_beat_ms }
 
 fn Rhythm.is_in_time(self, gap: Int) -> Bool {
   expected = @gap_ms else return false

@@ -46,7 +46,7 @@ pub fn SetPiece.picture(self) -> Picture {
 }
 
 fn play(edit picture: Picture, dab: Dab, path: [Point], beat: Size = 0) {
-  picture.begin(Turn(dab, path[0], beat, picture.last_thump()))
+  picture.begin(Turn(dab, path[0], beat, picture.last_spot()))
   for point in path { picture.drag(point) }
   picture.thump(1)
 }

@@ -22,7 +22,8 @@ pub type Shape = ring | petal | feather | rose | swirl
 // The moves that happen at one moment: the dab, a stride of the hand, or the thump.
 pub data Step { hand: Point, moves: List<Move> }
 
-pub data Thump { at: Point, rose_age: Int = 0 }
+// Where a turn left off, thumped or not, and the age of any rose that's growing there.
+pub data Spot { at: Point, rose_age: Int = 0 }
 
 // These lengths are for a spoonful, and the other helpings scale them.
 const dab_radius = 44.0
@@ -47,14 +48,14 @@ pub type Turn {
   pub readonly has_landed: Bool = false,
   // How many turns in a row have been on the beat, counting this one.
   pub readonly beat: Size,
-  last_thump: Thump?,
+  last_spot: Spot?,
 }
 
-pub fn Turn.new(dab: Dab, at: Point, beat: Size = 0, last_thump: Thump? = none) -> Turn {
-  var turn = Turn { dab, steps: [], hand: at, folded_to: at, beat, last_thump }
+pub fn Turn.new(dab: Dab, at: Point, beat: Size = 0, last_spot: Spot? = none) -> Turn {
+  var turn = Turn { dab, steps: [], hand: at, folded_to: at, beat, last_spot }
 
   // A whole dab would swamp the heart of a growing rose.
-  radius = if beat > 0 and turn.is_at_last_thump() { dab_radius / 3.0 } else { dab_radius }
+  radius = if beat > 0 and turn.is_at_last_spot() { dab_radius / 3.0 } else { dab_radius }
   moves: List<Move> = if dab.dye is none { [] } else { [turn.patch(at, radius, dab.dye)] }
   turn.steps.push(Step { hand: at, moves })
   turn
@@ -91,19 +92,20 @@ pub fn Turn.shape(self) -> Shape {
   }
 
   if @strides > longest_tuck { return :feather }
-  if @beat > 0 and @is_at_last_thump() { return :rose }
+  if @beat > 0 and @is_at_last_spot() { return :rose }
   if is_tap { :ring } else { :petal }
 }
 
-// How many beats the rose under this turn has been growing for, or 0 if it isn't a rose.
+// How many thumps the rose under this turn has had, or 0 if it isn't a rose.
 pub fn Turn.rose_age(self) -> Int {
-  if @shape() == :rose { (@last_thump?.rose_age else 0) + 1 } else { 0 }
+  if @shape() != :rose { return 0 }
+  (@last_spot?.rose_age else 0) + if @has_landed { 1 } else { 0 }
 }
 
 pub fn Turn.scale(self) -> F64 { @dab.helping.scale }
 
-fn Turn.is_at_last_thump(self) -> Bool {
-  @last_thump is some(thump) and thump.at.distance(@hand) < same_spot * @scale()
+fn Turn.is_at_last_spot(self) -> Bool {
+  @last_spot is some(thump) and thump.at.distance(@hand) < same_spot * @scale()
 }
 
 fn Turn.patch(self, at: Point, radius: F64, dye: Dye?) -> Move {

@@ -3,8 +3,8 @@ import ./point { middle }
 
 const red = Dab { dye: :pepper }
 
-fn played(dab: Dab, length: F64, beat: Size = 0, last_thump: Point? = none) -> Turn {
-  var turn = Turn(dab, middle, beat, last_thump.map(at => Thump { at }))
+fn played(dab: Dab, length: F64, beat: Size = 0, last_spot: Point? = none) -> Turn {
+  var turn = Turn(dab, middle, beat, last_spot.map(at => Spot { at }))
   turn.drag(Point(length, 0.0))
   turn.land()
   turn
@@ -31,11 +31,11 @@ test "a turn's shape goes by its length, its dye and the beat" {
   expect played(red, 20.0).shape() == :ring
   expect played(red, 100.0).shape() == :petal
   expect played(red, 300.0, beat: 2).shape() == :feather
-  expect played(red, 0.0, beat: 1, last_thump: middle).shape() == :rose
-  expect played(red, 0.0, beat: 0, last_thump: middle).shape() == :ring
-  expect played(red, 0.0, beat: 1, last_thump: Point(90.0, 0.0)).shape() == :ring
-  expect played(red, 100.0, beat: 1, last_thump: Point(90.0, 0.0)).shape() == :rose
-  expect played(red, 100.0, beat: 1, last_thump: Point(0.0, 100.0)).shape() == :petal
+  expect played(red, 0.0, beat: 1, last_spot: middle).shape() == :rose
+  expect played(red, 0.0, beat: 0, last_spot: middle).shape() == :ring
+  expect played(red, 0.0, beat: 1, last_spot: Point(90.0, 0.0)).shape() == :ring
+  expect played(red, 100.0, beat: 1, last_spot: Point(90.0, 0.0)).shape() == :rose
+  expect played(red, 100.0, beat: 1, last_spot: Point(0.0, 100.0)).shape() == :petal
   expect played(Dab { dye: none }, 300.0).shape() == :swirl
 }
 
@@ -56,7 +56,7 @@ test "the colour never runs out, however long the turn" {
 }
 
 test "a rose gains petals and grows with each beat" {
-  turns = List.filled_by(6, i => played(red, 0.0, beat: i + 1, last_thump: middle))
+  turns = List.filled_by(6, i => played(red, 0.0, beat: i + 1, last_spot: middle))
   angle = each(0.0, 2.0, 4.0)
   bud = along(picture(turns[..2]), middle, angle, 300)
   rose = along(picture(turns), middle, angle, 300)
