@@ -1,9 +1,10 @@
 import json
+import math { tau }
 import random
 import test_tabs { BrowserTab, becomes_true, css, open_blank_tab, role, wait }
 import ./driver {
-  color, fold, fufu, hold, open_match, point, resume_match, saved_points, score, shade_gap, sobolo,
-  survey, tap,
+  color, fold, fufu, hold, open_match, point, resume_match, save_trophy, saved_points, score,
+  shade_gap, sobolo, survey, tap,
 }
 import ./rules/gestures { busy_picture }
 import ./rules/leftovers { Leftovers }
@@ -34,6 +35,54 @@ test "undo circles the last fold, and runs it backward" {
   expect color(tab, -230.0, 100.0) == sobolo and color(tab, -80.0, 132.0) == fufu
   wait(1s)
   expect color(tab, -200.0, 100.0) == fufu and not has_chalk(tab, -140.0, 205.0)
+}
+
+test "a fifteen-second stir starts to run backward in a second and a half, and is gone in five" {
+  set_time_limit(600s)
+  tab = open_match()
+  for i in 0..8 {
+    angle = tau * F64(i) / 8.0
+    tab.press("{i + 1}")
+    tap(tab, 250.0 * angle.cos(), 250.0 * angle.sin())
+  }
+
+  (rings, trophy) = (halfway_round(tab), save_trophy(tab))
+  tab.press("1")
+  tab.set_frame_rate(4)
+  hold(tab, 250.0, 0.0)
+  for i in 1..=15 * 12 {
+    angle = tau * F64(i) / 12.0
+    point(tab, 250.0 * angle.cos(), 250.0 * angle.sin())
+    if i % 12 == 0 { wait(1s) }
+  }
+
+  tab.pointer_up()
+  wait(1s)
+  tab.set_frame_rate(20)
+  stirred = halfway_round(tab)
+  expect score(tab) == "9 – 9" and stirred[0] == fufu
+  tab.click("Undo")
+  wait(1500ms)
+
+  // The dough has moved where the thump landed, and not yet on the far side.
+  rewound = halfway_round(tab)
+  expect tab.is_visible("Replay")
+    and rewound[..5] != stirred[..5]
+    and rewound[45..55] == stirred[45..55]
+  expect has_chalk(tab, 0.0, -350.0) and has_chalk(tab, 0.0, 350.0)
+  wait(3500ms)
+  expect tab.is_visible("Live") and halfway_round(tab) == rings and save_trophy(tab) == trophy
+}
+
+// The colours on a circle that's halfway to the mound's edge.
+fn halfway_round(tab: BrowserTab) -> List<Text> {
+  var colors = List<Text>()
+  for i in 0..100 {
+    angle = tau * F64(i) / 100.0
+    colors.push(color(tab, 250.0 * angle.cos(), 250.0 * angle.sin()))
+  }
+
+  colors
 }
 
 test "a hand in the bowl cuts a replay short, on the picture that undo brought back" {
