@@ -37,3 +37,40 @@ test "even a scribble that was never thumped has a replay that ends soon" {
   for _ in 0..360 { replay.advance(16) }
   expect replay.is_over()
 }
+
+fn stir(dab: Dab, strides: Size) -> Turn {
+  var turn = Turn(dab, Point(250.0, 0.0))
+  for i in 1..=strides {
+    turn.drag(middle.around(250.0, F64(i) * turn.scale() * 0.0321))
+  }
+
+  turn
+}
+
+type Strides = Int where 0 <= it <= 500
+type Laps = Int where 0 <= it <= 100
+type FrameMs = Int where 4 <= it <= 200
+
+test "however long the turn or slow the frames, it runs backward in 1.5 s and is over in 5" (
+  laps: Laps,
+  strides: Strides,
+  is_thumped: Bool,
+  frame_ms: FrameMs,
+) {
+  var turn = stir(Dab { dye: none }, 196 * laps + strides)
+  if is_thumped { turn.land() }
+  var replay = Replay(Dough(), turn, Dough()), age_ms = 0
+  expect replay.lasso == Lasso.round(turn.steps.map(step => step.hand), 95.0)
+  while not replay.is_rewinding() {
+    replay.advance(frame_ms)
+    age_ms += frame_ms
+  }
+
+  // The first frame to have moved is the next.
+  expect age_ms + frame_ms <= 1500 and replay.circled() == 1.0 and not replay.is_over()
+  while not replay.is_over() {
+    replay.advance(frame_ms)
+    age_ms += frame_ms
+    expect age_ms <= 5000
+  }
+}
