@@ -1,9 +1,10 @@
-// The three ways in which dough can move. Each says where it carries every speck, so whatever is
-// drawn on the dough goes along with it.
+// The ways in which dough can move. Each says where it carries every speck, so whatever is drawn on
+// the dough goes along with it.
 import ./dye { Dye }
 import ./point { Point }
 
-pub type Move = spread(Spread) | fold(Fold) | bloom(Bloom)
+// Only a replay closes a patch that has spread.
+pub type Move = spread(Spread) | fold(Fold) | bloom(Bloom) | close(Spread)
 
 // A round patch opens, and pushes aside what was there. With no dye, it's plain fufu from below.
 pub data Spread { at: Point, radius: F64, dye: Dye? = none }
@@ -20,7 +21,7 @@ const spread_reach = 7.0
 
 pub fn Move.center(self) -> Point {
   match self {
-    :spread(spread) => spread.at
+    :spread(spread) | :close(spread) => spread.at
     :fold(fold) => fold.from
     :bloom(bloom) => bloom.at
   }
@@ -29,7 +30,7 @@ pub fn Move.center(self) -> Point {
 // Nothing moves that's further than this from the center.
 pub fn Move.reach(self) -> F64 {
   match self {
-    :spread(spread) => spread.radius * spread_reach
+    :spread(spread) | :close(spread) => spread.radius * spread_reach
     :fold(fold) => fold.reach + fold.from.distance(fold.to)
     :bloom(bloom) => bloom.reach
   }
@@ -41,6 +42,17 @@ pub fn Move.part(self, share: F64) -> Move {
     :spread(spread) => :spread(Spread { ..spread, radius: spread.radius * share })
     :fold(fold) => :fold(Fold { ..fold, to: fold.from.toward(fold.to, share) })
     :bloom(bloom) => :bloom(Bloom { ..bloom, strength: bloom.strength * share })
+    :close(spread) => :close(Spread { ..spread, radius: spread.radius * share })
+  }
+}
+
+// The move that carries the dough back again, though not exactly.
+pub fn Move.reversed(self) -> Move {
+  match self {
+    :spread(spread) => :close(spread)
+    :fold(fold) => :fold(Fold { ..fold, from: fold.to, to: fold.from })
+    :bloom(bloom) => :bloom(Bloom { ..bloom, strength: -bloom.strength })
+    :close(spread) => :spread(spread)
   }
 }
 
@@ -49,6 +61,7 @@ pub fn Move.carry(self, speck: Point) -> Point {
     :spread(spread) => spread.carry(speck)
     :fold(fold) => fold.carry(speck)
     :bloom(bloom) => bloom.carry(speck)
+    :close(spread) => spread.carry_back(speck)
   }
 }
 
@@ -60,6 +73,17 @@ fn Spread.carry(self, speck: Point) -> Point {
   if nearness <= 0.0 { return speck }
   if squared == 0.0 { return @at.around(@radius, 0.0) }
   @at.toward(speck, (1.0 + (@radius * nearness).powi(2) / squared).sqrt())
+}
+
+// This solves `carry` for the speck's nearness. The patch itself shrinks to a dot that's too small
+// to see, but not to a point, so that its outline can open again.
+fn Spread.carry_back(self, speck: Point) -> Point {
+  squared = speck.distance_squared(@at)
+  reach_squared = (@radius * spread_reach).powi(2)
+  if squared >= reach_squared or squared == 0.0 { return speck }
+  half = spread_reach * spread_reach / 2.0
+  nearness = half - (half * half - 2.0 * half * (1.0 - squared / reach_squared)).sqrt()
+  @at.toward(speck, max((1.0 - nearness) * reach_squared / squared, 0.00001).sqrt())
 }
 
 // The flow is read halfway through the step, which keeps areas far better than at its start.

@@ -33,3 +33,12 @@ test "a fold neither squeezes nor swells the dough" (x: Coordinate, y: Coordinat
   after = step.carry(below).side_of(step.carry(corner), step.carry(right))
   expect (after / below.side_of(corner, right)).is_near(1.0, 0.02)
 }
+
+test "a reversed thump or stride carries a speck back to where it was" (
+  x: Coordinate,
+  y: Coordinate,
+) {
+  speck = Point(F64(x) / 2.0 + 0.1, F64(y) / 2.0)
+  (move, slip) = each((thump, 1e-6), (Move.fold(step), 0.1))
+  expect move.reversed().carry(move.carry(speck)).distance(speck) < slip
+}

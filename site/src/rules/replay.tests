@@ -1,5 +1,9 @@
+import ./dye { Dye }
+import ./game { Game }
+import ./gestures { play_all, sixteen_rings }
 import ./point { middle }
-import ./turn { Dab }
+import ./samples { spots_within }
+import ./turn { Dab, Helping }
 
 fn replay_of(turn: Turn) -> Replay {
   Replay(Dough(), turn, Dough().after_all(turn.steps.flat_map(step => step.moves)))
@@ -73,4 +77,39 @@ test "however long the turn or slow the frames, it runs backward in 1.5 s and is
     age_ms += frame_ms
     expect age_ms <= 5000
   }
+}
+
+test "a turn right across the mound is replayed all the way back to its dab" {
+  var turn = Turn(Dab { dye: none, helping: each(Helping.all) }, Point(-485.0, 0.0))
+  turn.drag(Point(485.0, 0.0))
+  turn.land()
+  var replay = replay_of(turn), last = replay.player()
+  while not replay.is_over() {
+    last = replay.player()
+    replay.advance(17)
+  }
+
+  expect last == :hand(Point(-485.0, 0.0))
+}
+
+test "the ending of a long turn shows the dough much as it was when the hand was there" {
+  set_time_limit(120s)
+  var game = Game(), turn = stir(Dab { dye: each(none, some(Dye.sobolo)) }, 450)
+  play_all(edit game, sixteen_rings())
+  turn.land()
+  var doughs: List<Dough> = [game.picture.dough]
+  for step in turn.steps { doughs.push(after_step(doughs[doughs.size - 1], step)) }
+  var replay = Replay(doughs[0], turn, doughs[turn.steps.size])
+  for _ in 0..(600 + 850) / 25 { replay.advance(25) }
+
+  // The thump has been taken back, and each stride takes 45 ms.
+  for at in reverse turn.steps.size - 40..turn.steps.size - 1 {
+    (hand, shown) = (turn.steps[at].hand, replay.dough())
+    expect replay.player() == :hand(hand)
+    spots = spots_within(hand, 120.0, 200)
+    expect spots.count(spot => shown.dye_at(spot) == doughs[at + 1].dye_at(spot)) >= 190
+    replay.advance(45)
+  }
+
+  expect replay.is_over()
 }
