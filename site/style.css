@@ -96,3 +96,9 @@ dialog::backdrop { background: #020a06cc }
   h1 { font-size: 1.9rem }
   h1 em { display: inline }
 }
+
+/* A smaller masthead leaves room for Undo on a phone's first screen. */
+@media (max-width: 30rem) {
+  .masthead p { display: none }
+  h1 { font-size: 1.5rem }
+}

@@ -82,3 +82,8 @@ button:disabled { transition: opacity 0.3s 0.6s }
   .pots input { width: 2.6rem; height: 2.6rem }
   .whole { grid-column: auto }
 }
+
+/* A phone's first screen has room for Undo, or for these headings. They're still read aloud. */
+@media (max-width: 30rem) {
+  legend { position: absolute; clip-path: inset(50%) }
+}
