@@ -195,7 +195,7 @@ test "steady taps on one spot make one rose of small dabs, whichever thumps are 
   expect game.picture.tally.thumps == endings.count(ending => ending == :thumped)
 }
 
-type FrameRate = Int where 30 <= it <= 144
+type FrameRate = Int where 10 <= it <= 144
 type QuickTempo = Int where 200 <= it <= 400
 
 test "from the third tap on, the pestle keeps up with five a second, wherever the frames fall" (
@@ -218,7 +218,7 @@ test "from the third tap on, the pestle keeps up with five a second, wherever th
 }
 
 test "the pestle only hurries for a quick beat, and still pulls out for an early hand" {
-  (apart_ms, taps, swing_ms) = each((200, 1, 143), (200, 2, 84), (500, 2, 143))
+  (apart_ms, taps, swing_ms) = each((200, 1, 143), (200, 2, 59), (500, 2, 143))
   var game = Game()
   for i in 0..taps { tap(edit game, i * apart_ms) }
   game.press(1, middle, red, taps * apart_ms)

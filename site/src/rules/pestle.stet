@@ -11,8 +11,8 @@ pub const clearance = 800
 const fall_speed = 7
 const lift_speed = 4
 
-// A hurried swing takes 84 ms. Five taps a second leave 120, of which a slow frame may waste 33.
-const hurried_fall_speed = 12
+// A hurried swing takes 59 ms. Five taps a second leave 120, of which a slow frame may waste half.
+const hurried_fall_speed = 17
 
 // The pestle stays in the dough for a moment, so that the thump can be seen.
 const dwell_ms = 90
