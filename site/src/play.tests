@@ -131,7 +131,7 @@ test "at a pause, the drawing is put where a crash can't take it back" {
     and json.decode<Leftovers>(text).picture().tally.thumps == 1
 }
 
-test "a drawing that an earlier version saved is taken up, and doesn't return once it's cleared" {
+test "a drawing that an earlier version saved is taken up, and stays cleared until an undo" {
   set_time_limit(120s)
   tab = open_blank_tab()
   tab.store(:local, "leftovers", json.encode(Leftovers(SetPiece.rose.picture())))

@@ -105,7 +105,7 @@ pub fn Turn.rose_age(self) -> Int {
 pub fn Turn.scale(self) -> F64 { @dab.helping.scale }
 
 fn Turn.is_at_last_spot(self) -> Bool {
-  @last_spot is some(thump) and thump.at.distance(@hand) < same_spot * @scale()
+  @last_spot is some(spot) and spot.at.distance(@hand) < same_spot * @scale()
 }
 
 fn Turn.patch(self, at: Point, radius: F64, dye: Dye?) -> Move {
