@@ -1,4 +1,5 @@
 import widgets/shortcuts
+import widgets/toasts
 import ./commands
 import ./views/commentators { Commentators }
 import ./views/keys_help { KeysHelp }
@@ -27,5 +28,6 @@ view Page() {
     <Playbook/>
     if commands.open_dialog == :trophy { <TrophyShot on.close={commands.close_dialog()}/> }
     if commands.open_dialog == :keys { <KeysHelp on.close={commands.close_dialog()}/> }
+    <toasts.ToastList/>
   </main>
 }

@@ -1,5 +1,6 @@
 // The keyboard's shortcuts, and the dialogs that they can open.
 import widgets/shortcuts { Command }
+import widgets/toasts
 import ./play
 import ./rules/dye { Dye }
 
@@ -7,6 +8,9 @@ pub type Popup = trophy | keys
 pub type Order = undo | redo | skip_replay | choose(Dye?) | open(Popup)
 
 pub var open_dialog: Popup? = none
+
+// What the open dialog has to say about the latest request.
+pub var notice = ""
 
 pub fn all() -> List<Command<Order>> {
   var commands: List<Command<Order>> = [
@@ -38,6 +42,14 @@ pub fn run(order: Order) {
 pub fn open(popup: Popup) {
   if play.game.pestle.sees_hand() or (popup == :trophy and not play.has_drawing) { return }
   @open_dialog = popup
+  @notice = ""
 }
 
 pub fn close_dialog() { @open_dialog = none }
+
+pub fn say(words: Str) { @notice = words }
+
+// Bad news has to be heard, even if its dialog has closed by the time that it comes.
+pub fn warn(words: Str) {
+  if @open_dialog is none { toasts.show(words, kind: :error, duration: 0s) } else { say(words) }
+}

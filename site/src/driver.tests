@@ -113,3 +113,20 @@ pub fn save_trophy(tab: BrowserTab) -> List<u8> {
   tab.click("Play on")
   tab.downloads()[earlier].body
 }
+
+// What the dialog says about a request, once it has been carried out.
+pub fn status(tab: BrowserTab) -> Text {
+  line = css("dialog [role=status]")
+  expect becomes_true(10s, () => tab.texts(line).any(text => not text.is_empty()))
+  tab.texts(line).last() else ""
+}
+
+// Puts the mound in the cabinet, goes back to the match, and returns what the page said.
+pub fn put_in(tab: BrowserTab, name: Str) -> Text {
+  tab.click("Trophy shot")
+  tab.type("Name on the cup", name)
+  tab.click("Put it in the cabinet")
+  answer = status(tab)
+  tab.click("Play on")
+  answer
+}

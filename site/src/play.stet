@@ -132,6 +132,8 @@ pub fn clear() {
   @booth.notice(:fresh_mound)
 }
 
+pub fn celebrate_trophy() { @booth.notice(:trophy_in) }
+
 pub fn advance(ms: Size) {
   @ms_since_thump += ms
   advance_swell(ms)

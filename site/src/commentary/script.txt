@@ -171,3 +171,13 @@ Efua*: They could have picked anyone, and they picked each other again.
 # substitution
 Efua: Word from the other ground. There's a newer mound, and it's coming on.
 Kojo*: Yaw carried it all the way here, and never spilled a speck.
+
+# trophy_in
+Efua: Into the cabinet it goes, and the glass is closed very gently.
+Kojo*: They carried it up together. One handle each.
+
+Kojo: More silverware! Somebody will have to dust all that.
+Efua*: Yaw has already gone for the cloth.
+
+Efua: That one is for the grandchildren to look at.
+Kojo: Mine would have eaten it by now.

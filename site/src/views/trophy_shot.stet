@@ -3,16 +3,17 @@ import browser
 import icons { Icon }
 import widgets/dialog
 import ../art/trophy { honours_line, paint_trophy, result_line }
+import ../cabinet
+import ../commands
 import ../play
+import ../rules/leftovers { Leftovers }
+import ../rules/trophy as rules { engraved, longest_name, usual_name }
 import ./wipes
-
-const usual_title = "Your Turn, My Turn"
 
 var name = ""
 
 pub view TrophyShot(on.close) {
-  var notice = ""
-  live title: Text = if @name.is_blank() { usual_title } else { @name.trim() }
+  live title = engraved(@name)
   live tally = play.game.picture.tally
 
   task develop {
@@ -28,9 +29,9 @@ pub view TrophyShot(on.close) {
     canvas = trophy_canvas() else return
     if await canvas.blob("image/png") is some(png) {
       Files.download(File([png], "{@title}.png", type: "image/png"))
-      @notice = "It's on its way to your downloads. Ayekoo!"
+      commands.say("It's on its way to your downloads. Ayekoo!")
     } else {
-      @notice = "This browser couldn't make the picture."
+      commands.say("This browser couldn't make the picture.")
     }
   }
 
@@ -49,11 +50,14 @@ pub view TrophyShot(on.close) {
         <cite>"Uncle Kojo"</cite>
       </blockquote>
       <label>
-        "Name on the cup" <input maxlength="32" placeholder={usual_title} value={edit @name}/>
+        "Name on the cup" <input maxlength={longest_name} placeholder={usual_name} value={edit @name}/>
       </label>
       <button class="primary" autofocus><Icon name={icons.download}/>"Save the picture"</button>
+      <button type="button" disabled={not play.has_drawing} on.click={cabinet.put_in(@title, Leftovers(play.game.picture))}>
+        <Icon name={icons.shelving_unit}/>"Put it in the cabinet"
+      </button>
       <button type="button" on.click={on.close()}>"Play on"</button>
-      <p role="status">{@notice}</p>
+      <p role="status">{commands.notice}</p>
     </form>
   </dialog.Dialog>
 }

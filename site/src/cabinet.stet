@@ -1,0 +1,56 @@
+// The trophy cabinet, which all of the browser's tabs share. Every change to it goes through this
+// file.
+import browser
+import locale
+import ./commands { say, warn }
+import ./play
+import ./rules/leftovers { Leftovers }
+import ./rules/shelves { Exhibit, next_arrival }
+import ./rules/trophy { Name, Trophy }
+import ./vault
+
+const storage_trouble = "This browser's storage is full or switched off."
+
+pub action put_in(name: Name, drawing: Leftovers) {
+  queue if running
+
+  say("")
+  await one_tab_at_a_time(() => await present(dated_today(name, drawing)))
+}
+
+fn dated_today(name: Name, drawing: Leftovers) -> Trophy {
+  date = locale.local_date(Clock.now()) else panic("the year has four digits")
+  Trophy { name, date, drawing }
+}
+
+// Two tabs could otherwise each find that a trophy is missing, and both add it. A page that's
+// served over plain http has no locks, and takes that chance.
+fn one_tab_at_a_time(work: fn()) {
+  if not navigator.supports("locks") { return await work() }
+  _ = await navigator.locks.request("cabinet", _ => await work()) catch _ {
+    warn("The cabinet couldn't be changed. {storage_trouble}")
+  }
+}
+
+fn present(trophy: Trophy) {
+  refusal = "“{trophy.name}” couldn't be put in the cabinet. {storage_trouble}"
+  stored = await vault.exhibits() else return warn(refusal)
+  namesakes = stored.filter(exhibit => exhibit.plaque?.name == trophy.name)
+  if await any_holds(namesakes, trophy.drawing) {
+    return say("“{trophy.name}” is already in the cabinet.")
+  }
+
+  if not await vault.add(trophy, next_arrival(stored)) { return warn(refusal) }
+  say("“{trophy.name}” is in the cabinet. Ayekoo!")
+  play.celebrate_trophy()
+}
+
+// This reads the drawings themselves, so a trophy that's damaged doesn't count as holding one.
+fn any_holds(exhibits: [Exhibit], drawing: Leftovers) -> Bool {
+  for exhibit in exhibits {
+    if exhibit.plaque?.tally != drawing.tally { continue }
+    if await vault.drawing_of(exhibit.id) == drawing { return true }
+  }
+
+  false
+}
