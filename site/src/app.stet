@@ -1,6 +1,7 @@
 import widgets/shortcuts
 import widgets/toasts
 import ./commands
+import ./views/showcase { Showcase }
 import ./views/commentators { Commentators }
 import ./views/keys_help { KeysHelp }
 import ./views/kit { Kit }
@@ -27,6 +28,7 @@ view Page() {
     <Commentators/>
     <Playbook/>
     if commands.open_dialog == :trophy { <TrophyShot on.close={commands.close_dialog()}/> }
+    if commands.open_dialog == :cabinet { <Showcase on.close={commands.close_dialog()}/> }
     if commands.open_dialog == :keys { <KeysHelp on.close={commands.close_dialog()}/> }
     <toasts.ToastList/>
   </main>

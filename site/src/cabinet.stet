@@ -2,6 +2,7 @@
 // file.
 import browser
 import locale
+import storage
 import ./commands { say, warn }
 import ./play
 import ./rules/leftovers { Leftovers }
@@ -10,6 +11,31 @@ import ./rules/trophy { Name, Trophy }
 import ./vault
 
 const storage_trouble = "This browser's storage is full or switched off."
+
+pub type Contents = loading | unavailable | showing(List<Exhibit>)
+
+// What was stored when this tab last looked. Nothing is decided by it, since it may be out of date.
+pub var contents = Contents.loading
+
+live other_tabs = storage.watch(vault.prefix, on.outside_change: look_again())
+
+// A tab that's frozen, or left behind by the Back button, isn't told what other tabs store.
+task keep_up {
+  look_again()
+  document.on_visibilitychange(_ => if not document.hidden { look_again() })
+}
+
+pub action look_again() {
+  restart if running
+
+  found = await vault.exhibits()
+  @contents = if found is some(exhibits) { :showing(exhibits) } else { :unavailable }
+}
+
+fn show_change() {
+  look_again()
+  await until not look_again.running
+}
 
 pub action put_in(name: Name, drawing: Leftovers) {
   queue if running
@@ -41,6 +67,7 @@ fn present(trophy: Trophy) {
   }
 
   if not await vault.add(trophy, next_arrival(stored)) { return warn(refusal) }
+  await show_change()
   say("“{trophy.name}” is in the cabinet. Ayekoo!")
   play.celebrate_trophy()
 }

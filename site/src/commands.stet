@@ -4,7 +4,7 @@ import widgets/toasts
 import ./play
 import ./rules/dye { Dye }
 
-pub type Popup = trophy | keys
+pub type Popup = trophy | cabinet | keys
 pub type Order = undo | redo | skip_replay | choose(Dye?) | open(Popup)
 
 pub var open_dialog: Popup? = none
@@ -18,6 +18,7 @@ pub fn all() -> List<Command<Order>> {
     Command { id: Order.redo, label: "Redo", keys: "mod+shift+z" },
     Command { id: Order.skip_replay, label: "Skip the replay", keys: "escape" },
     Command { id: Order.open(:trophy), label: "Trophy shot", keys: "t" },
+    Command { id: Order.open(:cabinet), label: "Cabinet", keys: "c" },
     Command { id: Order.open(:keys), label: "These keys", keys: "?" },
   ]
   for i, dye in Dye.all {

@@ -130,3 +130,28 @@ pub fn put_in(tab: BrowserTab, name: Str) -> Text {
   tab.click("Play on")
   answer
 }
+
+pub fn three_rings(tab: BrowserTab) {
+  for x in [-300.0, 0.0, 300.0] { tap(tab, x, 0.0) }
+}
+
+// Each trophy's name and score, in the open cabinet.
+pub fn shelves(tab: BrowserTab) -> List<Text> {
+  scores = tab.texts(css(".plaque b"))
+  var lines = List<Text>()
+  for i, name in tab.texts(css(".plaque h3")) { lines.push("{name} {scores.get(i) else "?"}") }
+  lines
+}
+
+pub fn lists(tab: BrowserTab, trophies: [Text]) -> Bool {
+  becomes_true(10s, () => not tab.is_visible("Finding the key…") and shelves(tab) == trophies)
+}
+
+// Looks at a spot on the first trophy's picture, where the light shifts each colour a little.
+pub fn is_sobolo_on_shelf(tab: BrowserTab, x: F64, y: F64) -> Bool {
+  cup = css("#shelves li:first-child canvas")
+  box = tab.bounding_box(cup)
+  scale = box.width / 1640.0
+  pixel = tab.color_at(cup, box.width / 2.0 + x * scale, box.height / 2.0 + (y - 92.0) * scale)
+  pixel.r > 150 and pixel.g < 90
+}

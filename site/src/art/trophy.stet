@@ -22,13 +22,24 @@ pub fn paint_trophy(pen: Pen, picture: Picture, title: Str) {
   pen.translate(0, (above - below) / 2.0)
   paint_floodlights(pen)
   paint_confetti(pen)
-  for side in [1.0, -1.0] { paint_handle(pen, side) }
-  paint_stand(pen)
-  paint_cup(pen, picture)
+  paint_silverware(pen, picture)
   write(pen, "THE FUFU CUP · JOINT CHAMPIONS", -712.0, "italic 800 92px", "#f8f1de", 1500.0)
   write(pen, title, 920.0, "italic 800 92px", "#2b1706", 900.0)
   write(pen, result_line(picture.tally), 1000.0, "700 40px", "#4a2a0a", 900.0)
   write(pen, honours_line(picture.tally), 1175.0, "700 50px", "#f8f1de", 1500.0)
+}
+
+// The cup as it stands on a shelf, on a canvas that's 8 wide to 7 high. Its plinth is cut off.
+pub fn paint_exhibit(pen: Pen, picture: Picture) {
+  start_over(pen, 1640.0)
+  pen.translate(0, -92)
+  paint_silverware(pen, picture)
+}
+
+fn paint_silverware(pen: Pen, picture: Picture) {
+  for side in [1.0, -1.0] { paint_handle(pen, side) }
+  paint_stand(pen)
+  paint_cup(pen, picture)
 }
 
 pub fn result_line(tally: Tally) -> Text {

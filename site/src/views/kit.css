@@ -71,7 +71,7 @@ label { cursor: pointer; color: var(--faded) }
   margin-top: auto;
 }
 
-.whole { grid-column: span 2 }
+.whole, .always-whole { grid-column: span 2 }
 
 /* Buttons are off whenever a hand is in the bowl. The delay keeps them from blinking at each tuck. */
 button:disabled { transition: opacity 0.3s 0.6s }

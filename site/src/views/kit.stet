@@ -46,6 +46,9 @@ pub view Kit() {
       >
         <Icon name={icons.trophy}/>"Trophy shot"
       </button>
+      <button class="always-whole" on.click={commands.open(:cabinet)}>
+        <Icon name={icons.shelving_unit}/>"Cabinet"
+      </button>
       <button aria-pressed={sound.is_on} on.click={sound.toggle()}>
         <Icon name={if sound.is_on { icons.volume_2 } else { icons.volume_x }}/>"Sound"
       </button>

@@ -1,0 +1,34 @@
+// The trophy cabinet, with its doors open.
+import widgets/dialog
+import ../cabinet
+import ../commands
+import ./niche { Niche }
+
+pub view Showcase(on.close) {
+  task check_shelves { cabinet.look_again() }
+
+  <dialog.Dialog class="cabinet" aria-label="The trophy cabinet" on.close={on.close()}>
+    <header>
+      <h2><small>"Fufu United"</small> "The trophy cabinet"</h2>
+      <button autofocus on.click={on.close()}>"Play on"</button>
+    </header>
+    <div id="shelves" tabindex="-1">
+      match cabinet.contents {
+        :loading => <p class="bare">"Finding the key…"</p>
+        :unavailable => <p class="bare">"This browser won't let the page read its cabinet."</p>
+        :showing([]) => {
+          <p class="bare">
+            <strong>"No silverware yet"</strong>
+            "Make a drawing, go to Trophy shot, and press “Put it in the cabinet”."
+          </p>
+        }
+        :showing(exhibits) => {
+          <ul>
+            for exhibit in exhibits { <Niche id={exhibit.id} plaque={exhibit.plaque}/> }
+          </ul>
+        }
+      }
+    </div>
+    <p role="status">{commands.notice}</p>
+  </dialog.Dialog>
+}

@@ -1,0 +1,73 @@
+import test_tabs { becomes_true, css, open_blank_tab, role, wait }
+import ../driver {
+  bowl, fold, is_sobolo_on_shelf, lists, open_match, put_in, score, tap, three_rings,
+}
+
+with test_tabs
+
+test "an empty cabinet says how to fill it, and doesn't open over a hand" {
+  set_time_limit(120s)
+  tab = open_match()
+  tab.focus(bowl())
+  tab.key_down("space")
+  tab.press("c")
+  expect tab.count(role(:dialog)) == 0
+  tab.key_up("space")
+  tab.press("c")
+  expect lists(tab, []) and tab.has_text(role(:dialog), "press “Put it in the cabinet”")
+}
+
+test "case 1: a trophy outlasts a fresh mound and a reload, with its picture and its date" {
+  set_time_limit(120s)
+  tab = open_match()
+  three_rings(tab)
+  expect put_in(tab, "Three rings") == "“Three rings” is in the cabinet. Ayekoo!"
+  expect put_in(tab, "Three rings") == "“Three rings” is already in the cabinet."
+  expect score(tab) == "3 – 3"
+  tab.click("Fresh mound")
+  fold(tab, 0.0, 200.0, 100.0, 200.0)
+  tab.reload()
+  tab.click("Cabinet")
+  expect lists(tab, ["Three rings 3 – 3"]) and tab.texts(css("time")) == ["Mar 1, 2027"]
+  for x in [-300.0, 0.0, 300.0] {
+    expect becomes_true(5s, () => is_sobolo_on_shelf(tab, x, 38.0))
+    expect not is_sobolo_on_shelf(tab, x, 0.0)
+  }
+
+  expect not is_sobolo_on_shelf(tab, 100.0, 232.0)
+}
+
+test "a trophy has the date where it was won" {
+  set_time_limit(120s)
+  tab = open_blank_tab()
+
+  // It's 9 in the morning on the first of March in London.
+  tab.set_time_zone("Pacific/Honolulu")
+  tab.visit("/")
+  tap(tab, 0.0, 0.0)
+  _ = put_in(tab, "Ring")
+  tab.click("Cabinet")
+  expect tab.texts(css("time")) == ["Feb 28, 2027"]
+}
+
+test "a trophy that can't be read doesn't hide the rest, and isn't erased" {
+  set_time_limit(120s)
+  tab = open_match()
+  tab.store_file("cabinet/trophy/spoiled", "soup")
+  tap(tab, 0.0, 0.0)
+  _ = put_in(tab, "Ring")
+  tab.reload()
+  tab.click("Cabinet")
+  expect lists(tab, ["Ring 1 – 1", "Unknown trophy ?"])
+  expect tab.is_visible("This trophy can't be read.")
+  expect tab.stored_file("cabinet/trophy/spoiled")?.text() == "soup"
+}
+
+test "an open cabinet shows what another tab puts in" {
+  set_time_limit(120s)
+  (watching, tab) = (open_match(), open_match())
+  watching.click("Cabinet")
+  tap(tab, 0.0, 0.0)
+  _ = put_in(tab, "Ring")
+  expect lists(watching, ["Ring 1 – 1"])
+}
