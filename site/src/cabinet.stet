@@ -5,12 +5,14 @@ import locale
 import storage
 import ./commands { say, warn }
 import ./play
+import ./rules/bench
 import ./rules/leftovers { Leftovers }
 import ./rules/shelves { Exhibit, next_arrival }
 import ./rules/trophy { Name, Trophy }
 import ./vault
 
 const storage_trouble = "This browser's storage is full or switched off."
+const unreadable = "That trophy couldn't be read."
 
 pub type Contents = loading | unavailable | showing(List<Exhibit>)
 
@@ -42,6 +44,40 @@ pub action put_in(name: Name, drawing: Leftovers) {
 
   say("")
   await one_tab_at_a_time(() => await present(dated_today(name, drawing)))
+}
+
+pub action bring_on(id: Text) {
+  skip if running
+
+  say("")
+
+  // A thump may land just after the cabinet has opened.
+  await until not play.game.pestle.is_due
+  await one_tab_at_a_time(() => await substitute(id))
+}
+
+fn substitute(id: Str) {
+  trophy = await vault.drawing_of(id) else return warn(unreadable)
+
+  // If a turn is begun meanwhile, the trophy stays where it is. If another tab changes the mound,
+  // that drawing has to be benched too.
+  var benched: Leftovers? = none
+  while not play.game.pestle.sees_hand() and not play.game.pestle.is_due {
+    if play.bring_on(trophy, benched) { return commands.close_dialog() }
+    benched = bench.to_bench(play.game)
+    if benched is some(mound) and not await make_safe(mound) {
+      return warn("The mound couldn't be put in the cabinet, so nothing came on. {storage_trouble}")
+    }
+  }
+}
+
+// Returns true if the cabinet has the drawing, under any name.
+fn make_safe(drawing: Leftovers) -> Bool {
+  stored = await vault.exhibits() else return false
+  if await any_holds(stored, drawing) { return true }
+  is_added = await vault.add(dated_today("Left on the bench", drawing), next_arrival(stored))
+  await show_change()
+  is_added
 }
 
 fn dated_today(name: Name, drawing: Leftovers) -> Trophy {

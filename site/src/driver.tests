@@ -155,3 +155,8 @@ pub fn is_sobolo_on_shelf(tab: BrowserTab, x: F64, y: F64) -> Bool {
   pixel = tab.color_at(cup, box.width / 2.0 + x * scale, box.height / 2.0 + (y - 92.0) * scale)
   pixel.r > 150 and pixel.g < 90
 }
+
+// Presses a button on one of the shelves, counting from 1.
+pub fn offer(tab: BrowserTab, place: Int, button: Str) {
+  tab.click(css("#shelves li:nth-child({place}) button", text: button))
+}

@@ -3,6 +3,7 @@ import browser
 import storage
 import ./commentary/booth { Booth }
 import ./commentary/moment
+import ./rules/bench
 import ./rules/dough { Dough }
 import ./rules/dye { Dye }
 import ./rules/game { Game }
@@ -130,6 +131,15 @@ pub fn clear() {
   if not @game.clear() { return }
   show_new_play()
   @booth.notice(:fresh_mound)
+}
+
+// Returns false if the mound has a drawing other than the one that was benched.
+pub fn bring_on(trophy: Leftovers, benched: Leftovers?) -> Bool {
+  if not bench.swap(edit @game, trophy, benched) { return false }
+  show_new_play()
+  keep_leftovers()
+  @booth.notice(:trophy_on)
+  true
 }
 
 pub fn celebrate_trophy() { @booth.notice(:trophy_in) }

@@ -181,3 +181,13 @@ Efua*: Yaw has already gone for the cloth.
 
 Efua: That one is for the grandchildren to look at.
 Kojo: Mine would have eaten it by now.
+
+# trophy_on
+Kojo: Look who's warming up! Out of the cabinet, and back on the pitch!
+Efua*: And Yaw knows it at once. He remembers every fold.
+
+Efua: A substitution, and it's an old favourite.
+Kojo: All that time on a shelf, and still soft. I should be so lucky.
+
+Kojo: They said it had retired. Nobody told the fufu.
+Efua*: You can always come home, Kojo. That's all this is.

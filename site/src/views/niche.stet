@@ -1,7 +1,9 @@
 // One trophy's place on a shelf.
 import browser
+import icons { Icon }
 import locale
 import ../art/trophy as art { paint_exhibit }
+import ../cabinet
 import ../rules/trophy { Plaque }
 import ../vault
 import ./wipes
@@ -24,7 +26,13 @@ pub view Niche(id: Str, plaque: Plaque?) {
         }
       </div>
     </div>
-    <div class="shelf"></div>
+    <div class="shelf" role="group" aria-labelledby="name-{id}">
+      if plaque is some(known) {
+        <button class="primary" on.click={cabinet.bring_on(id)}>
+          <Icon name={icons.arrow_left_right}/>"Bring it on"
+        </button>
+      }
+    </div>
   </li>
 }
 
