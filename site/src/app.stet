@@ -1,3 +1,4 @@
+import widgets/dialog
 import widgets/shortcuts
 import widgets/toasts
 import ./commands
@@ -30,6 +31,7 @@ view Page() {
     if commands.open_dialog == :trophy { <TrophyShot on.close={commands.close_dialog()}/> }
     if commands.open_dialog == :cabinet { <Showcase on.close={commands.close_dialog()}/> }
     if commands.open_dialog == :keys { <KeysHelp on.close={commands.close_dialog()}/> }
+    <dialog.ConfirmDialog/>
     <toasts.ToastList/>
   </main>
 }

@@ -3,6 +3,7 @@
 import browser
 import locale
 import storage
+import widgets/dialog
 import ./commands { say, warn }
 import ./play
 import ./rules/bench
@@ -78,6 +79,32 @@ fn make_safe(drawing: Leftovers) -> Bool {
   is_added = await vault.add(dated_today("Left on the bench", drawing), next_arrival(stored))
   await show_change()
   is_added
+}
+
+pub action rename(id: Text, name: Name) {
+  queue if running
+
+  say("")
+  if not await vault.rename(id, name) { return warn("It couldn't be renamed. {storage_trouble}") }
+  await show_change()
+  say("It's now called “{name}”.")
+}
+
+pub action remove(id: Text, name: Text) {
+  queue if running
+
+  say("")
+  is_agreed = await dialog.confirm(
+    "Remove “{name}” from the cabinet?",
+    detail: "Undo won't bring it back.",
+    accept: "Remove it",
+    decline: "Keep it",
+    is_destructive: true,
+  )
+  if not is_agreed { return }
+  if not await vault.remove(id) { return warn("“{name}” couldn't be removed from storage.") }
+  await show_change()
+  say("“{name}” has been removed.")
 }
 
 fn dated_today(name: Name, drawing: Leftovers) -> Trophy {

@@ -158,3 +158,109 @@ test "case 6: if the mound can't be benched, nothing comes on" {
   tab.click("Cabinet")
   expect lists(tab, ["Left on the bench 2 – 2", "A 1 – 1"])
 }
+
+fn rename_to(tab: BrowserTab, place: Int, name: Str) -> Text {
+  offer(tab, place, "Rename")
+  tab.type("New name", name)
+  tab.press("enter")
+  status(tab)
+}
+
+fn remove_from(tab: BrowserTab, place: Int) -> Text {
+  offer(tab, place, "Remove")
+  tab.click("Remove it")
+  status(tab)
+}
+
+test "case 5: two tabs share one cabinet, and neither undoes the other's changes" {
+  set_time_limit(300s)
+  (first, second) = (open_match(), open_match())
+  tap(first, -200.0, 0.0)
+  _ = put_in(first, "One")
+  expect becomes_true(2s, () => score(second) == "1 – 1")
+  tap(second, 200.0, 0.0)
+  _ = put_in(second, "Two")
+  expect becomes_true(2s, () => score(first) == "2 – 2")
+  both: List<Text> = ["Two 2 – 2", "One 1 – 1"]
+  for tab in [first, second] {
+    tab.click("Cabinet")
+    expect lists(tab, both)
+  }
+
+  bring_on_from(first, 2)
+  wait(1s)
+  first.click("Cabinet")
+  for tab in [first, second] { expect score(tab) == "1 – 1" and lists(tab, both) }
+
+  // The second tab is in the middle of its change as the first makes its own.
+  offer(second, 1, "Rename")
+  second.type("New name", "Pair")
+  expect remove_from(first, 2) == "“One” has been removed."
+  second.press("enter")
+  expect lists(first, ["Pair 2 – 2"])
+  for tab in [first, second] {
+    tab.reload()
+    wait(200ms)
+    expect color(tab, -200.0, 38.0) == sobolo and color(tab, 200.0, 38.0) == fufu
+    tab.click("Cabinet")
+    expect lists(tab, ["Pair 2 – 2"])
+  }
+}
+
+test "a renamed trophy keeps its date, and is a repeat under its new name and not its old" {
+  set_time_limit(120s)
+  tab = open_match()
+  tap(tab, 0.0, 0.0)
+  _ = put_in(tab, "A")
+  tab.set_frame_rate(1)
+  tab.hide()
+  wait(24h)
+  tab.show()
+  tab.click("Cabinet")
+  expect rename_to(tab, 1, "  ") == "It's now called “Your Turn, My Turn”."
+  tab.click("Play on")
+  expect put_in(tab, "") == "“Your Turn, My Turn” is already in the cabinet."
+  _ = put_in(tab, "A")
+  tab.click("Cabinet")
+  expect lists(tab, ["A 1 – 1", "Your Turn, My Turn 1 – 1"])
+  expect tab.texts(css("time")) == ["Mar 2, 2027", "Mar 1, 2027"]
+}
+
+test "a rename that's called off or can't be stored leaves the name as it was" {
+  set_time_limit(120s)
+  tab = open_match()
+  tap(tab, 0.0, 0.0)
+  _ = put_in(tab, "A")
+  tab.click("Cabinet")
+  offer(tab, 1, "Rename")
+  tab.type("New name", "B")
+  tab.press("escape")
+  expect lists(tab, ["A 1 – 1"]) and tab.is_focused("Rename")
+  tab.set_storage_full(true)
+  expect rename_to(tab, 1, "B").starts_with("It couldn't be renamed.") and lists(tab, ["A 1 – 1"])
+}
+
+test "a trophy that can't be read goes when it's removed, and keys then stay in the cabinet" {
+  set_time_limit(120s)
+  tab = open_match()
+  tap(tab, 0.0, 0.0)
+  tab.store_file("cabinet/trophy/spoiled", "soup")
+  tab.click("Cabinet")
+  expect remove_from(tab, 1) == "“Unknown trophy” has been removed." and lists(tab, [])
+  expect tab.stored_file("cabinet/trophy/spoiled") is none
+  tab.press("ctrl+z")
+  expect score(tab) == "1 – 1"
+}
+
+test "undo, redo and a fresh mound leave the cabinet alone" {
+  set_time_limit(120s)
+  tab = open_match()
+  tap(tab, 0.0, 0.0)
+  _ = put_in(tab, "A")
+  for button in ["Undo", "Redo", "Fresh mound"] {
+    tab.click(button)
+    tab.click("Cabinet")
+    expect lists(tab, ["A 1 – 1"])
+    tab.click("Play on")
+  }
+}

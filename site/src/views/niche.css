@@ -49,3 +49,5 @@ h3 { margin: 0; color: inherit; font: italic 800 1.15rem/1.15 var(--font-sport) 
 
 button { min-width: 0; min-height: 2.3rem; padding: 0 0.2rem; font-size: 0.9rem; white-space: nowrap }
 .primary { grid-column: span 2; font-size: 1.05rem }
+form { display: contents }
+input { grid-column: span 2; width: 100%; min-width: 0; margin: 0; font-size: max(1rem, 16px) }

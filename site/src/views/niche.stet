@@ -4,7 +4,7 @@ import icons { Icon }
 import locale
 import ../art/trophy as art { paint_exhibit }
 import ../cabinet
-import ../rules/trophy { Plaque }
+import ../rules/trophy { Plaque, engraved, longest_name, usual_name }
 import ../vault
 import ./wipes
 
@@ -12,14 +12,22 @@ import ./wipes
 var damaged = Set<Text>()
 
 pub view Niche(id: Str, plaque: Plaque?) {
+  var is_renaming = false
+  live name: Text = plaque?.name else "Unknown trophy"
+
+  fn stop_renaming() {
+    @is_renaming = false
+    Window.focus("rename-{id}")
+  }
+
   <li>
     <div class="spotlight">
-      if plaque is some(known) { <Cup id={id} name={known.name} key={wipes.count}/> }
+      if plaque is not none { <Cup id={id} name={@name} key={wipes.count}/> }
       if plaque is none or @damaged.has(id) { <p>"This trophy can't be read."</p> }
     </div>
     <div class="plinth">
       <div class="plaque">
-        <h3 id="name-{id}">{plaque?.name else "Unknown trophy"}</h3>
+        <h3 id="name-{id}">{@name}</h3>
         if plaque is some(known) {
           <time datetime="{known.date}">{locale.date(known.date)}</time>
           <span>"You " <b>"{known.tally.turns} – {known.tally.thumps}"</b> " Yaw"</span>
@@ -27,13 +35,42 @@ pub view Niche(id: Str, plaque: Plaque?) {
       </div>
     </div>
     <div class="shelf" role="group" aria-labelledby="name-{id}">
-      if plaque is some(known) {
-        <button class="primary" on.click={cabinet.bring_on(id)}>
-          <Icon name={icons.arrow_left_right}/>"Bring it on"
-        </button>
+      if @is_renaming {
+        <Engraver id={id} name={@name} on.done={stop_renaming()}/>
+      } else {
+        if plaque is not none {
+          <button class="primary" on.click={cabinet.bring_on(id)}>
+            <Icon name={icons.arrow_left_right}/>"Bring it on"
+          </button>
+          <button id="rename-{id}" on.click={@is_renaming = true}>"Rename"</button>
+        }
+        <button on.click={cabinet.remove(id, @name)}>"Remove"</button>
       }
     </div>
   </li>
+}
+
+view Engraver(id: Str, name: Str, on.done) {
+  var typed: Text = name
+
+  fn engrave() {
+    cabinet.rename(id, engraved(@typed))
+    on.done()
+  }
+
+  // Escape would otherwise close the whole cabinet.
+  <form on.submit={engrave()} on.keydown.escape.prevent={on.done()}>
+    <input
+      aria-label="New name"
+      autofocus
+      maxlength={longest_name}
+      placeholder={usual_name}
+      value={edit @typed}
+      on.mount={element.select()}
+    />
+    <button>"Engrave"</button>
+    <button type="button" on.click={on.done()}>"Cancel"</button>
+  </form>
 }
 
 view Cup(id: Str, name: Str) {
