@@ -9,7 +9,7 @@ import ./play
 import ./rules/bench
 import ./rules/leftovers { Leftovers }
 import ./rules/shelves { Exhibit, next_arrival }
-import ./rules/trophy { Name, Trophy }
+import ./rules/trophy { Name, Plaque, Trophy }
 import ./vault
 
 const storage_trouble = "This browser's storage is full or switched off."
@@ -79,6 +79,17 @@ fn make_safe(drawing: Leftovers) -> Bool {
   is_added = await vault.add(dated_today("Left on the bench", drawing), next_arrival(stored))
   await show_change()
   is_added
+}
+
+// Gives none, and says so, if the trophy can't be read.
+pub fn fetch(id: Str, plaque: Plaque) -> Trophy? {
+  say("")
+  drawing = await vault.drawing_of(id) else {
+    warn(unreadable)
+    return none
+  }
+
+  Trophy { name: plaque.name, date: plaque.date, drawing }
 }
 
 pub action rename(id: Text, name: Name) {

@@ -1,7 +1,7 @@
 import test_tabs { BrowserTab, becomes_true, css, role, wait }
 import ./driver {
-  color, cross_section, fold, fufu, hold, lists, offer, open_match, put_in, score, sobolo, status,
-  tap, three_rings,
+  color, cross_section, fold, fufu, hold, lists, offer, open_match, put_in, save_trophy, score,
+  sobolo, status, tap, three_rings,
 }
 
 with test_tabs
@@ -263,4 +263,44 @@ test "undo, redo and a fresh mound leave the cabinet alone" {
     expect lists(tab, ["A 1 – 1"])
     tab.click("Play on")
   }
+}
+
+test "case 3: a trophy's shot, a second of the same name, a rename and a removal" {
+  set_time_limit(300s)
+  tab = open_match()
+  three_rings(tab)
+  _ = put_in(tab, "Three rings")
+  tab.click("Fresh mound")
+  fold(tab, -50.0, 0.0, 50.0, 0.0)
+  tab.click("Cabinet")
+  bring_on_from(tab, 1)
+  rings_shot = save_trophy(tab)
+  tap(tab, 0.0, 300.0)
+
+  tab.click("Cabinet")
+  offer(tab, 2, "Trophy shot")
+  expect becomes_true(10s, () => tab.count(css("#trophy")) == 1)
+  expect tab.name_of(css("#trophy"))
+    == "Three rings. You 3 – 3 Yaw · Best rally 3. No fingers thumped."
+  tab.click("Save the picture")
+  expect becomes_true(10s, () => tab.downloads().size == 2)
+  expect tab.downloads()[1].name == "Three rings.png" and tab.downloads()[1].body == rings_shot
+  tab.press("escape")
+  tab.click("Play on")
+  expect score(tab) == "4 – 4"
+
+  _ = put_in(tab, "Three rings")
+  tab.click("Cabinet")
+  expect lists(tab, ["Three rings 4 – 4", "Left on the bench 1 – 1", "Three rings 3 – 3"])
+  _ = rename_to(tab, 3, " cat 2 ")
+  offer(tab, 2, "Remove")
+  expect tab.is_visible("Remove “Left on the bench” from the cabinet?")
+  tab.click("Keep it")
+  expect lists(tab, ["Three rings 4 – 4", "Left on the bench 1 – 1", "cat 2 3 – 3"])
+  _ = remove_from(tab, 2)
+  tab.click("Play on")
+  expect tab.is_checked("Sobolo")
+  tab.reload()
+  tab.click("Cabinet")
+  expect lists(tab, ["Three rings 4 – 4", "cat 2 3 – 3"])
 }

@@ -4,14 +4,14 @@ import icons { Icon }
 import locale
 import ../art/trophy as art { paint_exhibit }
 import ../cabinet
-import ../rules/trophy { Plaque, engraved, longest_name, usual_name }
+import ../rules/trophy { Plaque, Trophy, engraved, longest_name, usual_name }
 import ../vault
 import ./wipes
 
 // These have a plaque, but their drawings couldn't be read.
 var damaged = Set<Text>()
 
-pub view Niche(id: Str, plaque: Plaque?) {
+pub view Niche(id: Str, plaque: Plaque?, on.shot: Trophy) {
   var is_renaming = false
   live name: Text = plaque?.name else "Unknown trophy"
 
@@ -38,10 +38,11 @@ pub view Niche(id: Str, plaque: Plaque?) {
       if @is_renaming {
         <Engraver id={id} name={@name} on.done={stop_renaming()}/>
       } else {
-        if plaque is not none {
+        if plaque is some(known) {
           <button class="primary" on.click={cabinet.bring_on(id)}>
             <Icon name={icons.arrow_left_right}/>"Bring it on"
           </button>
+          <button on.click={if await cabinet.fetch(id, known) is some(found) { await on.shot(found) }}>"Trophy shot"</button>
           <button id="rename-{id}" on.click={@is_renaming = true}>"Rename"</button>
         }
         <button on.click={cabinet.remove(id, @name)}>"Remove"</button>

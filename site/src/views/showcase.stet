@@ -2,10 +2,19 @@
 import widgets/dialog
 import ../cabinet
 import ../commands
+import ../rules/trophy { Trophy }
 import ./niche { Niche }
+import ./trophy_shot { TrophyShot }
 
 pub view Showcase(on.close) {
+  var posing: Trophy? = none
+
   task check_shelves { cabinet.look_again() }
+
+  fn stop_posing() {
+    @posing = none
+    commands.say("")
+  }
 
   <dialog.Dialog class="cabinet" aria-label="The trophy cabinet" on.close={on.close()}>
     <header>
@@ -24,11 +33,12 @@ pub view Showcase(on.close) {
         }
         :showing(exhibits) => {
           <ul>
-            for exhibit in exhibits { <Niche id={exhibit.id} plaque={exhibit.plaque}/> }
+            for exhibit in exhibits { <Niche id={exhibit.id} plaque={exhibit.plaque} on.shot={@posing = value}/> }
           </ul>
         }
       }
     </div>
     <p role="status">{commands.notice}</p>
   </dialog.Dialog>
+  if @posing is some(trophy) { <TrophyShot trophy={trophy} on.close={stop_posing()}/> }
 }

@@ -7,14 +7,15 @@ import ../cabinet
 import ../commands
 import ../play
 import ../rules/leftovers { Leftovers }
-import ../rules/trophy as rules { engraved, longest_name, usual_name }
+import ../rules/trophy as rules { Trophy, engraved, longest_name, usual_name }
 import ./wipes
 
 var name = ""
 
-pub view TrophyShot(on.close) {
-  live title = engraved(@name)
-  live tally = play.game.picture.tally
+// It shows the mound, unless it's given a trophy from the cabinet.
+pub view TrophyShot(on.close, trophy: Trophy? = none) {
+  live title = trophy?.name else engraved(@name)
+  live tally = trophy?.drawing.tally else play.game.picture.tally
 
   task develop {
     // The tally changes if a thump lands just after the dialog has opened.
@@ -22,7 +23,7 @@ pub view TrophyShot(on.close) {
 
     await next_draw()
     pen = trophy_canvas()?.get_context("2d") else return
-    paint_trophy(pen, play.game.picture, @title)
+    paint_trophy(pen, trophy?.drawing.picture() else play.game.picture, @title)
   }
 
   fn save() {
@@ -49,14 +50,25 @@ pub view TrophyShot(on.close) {
         "“They're each insisting that the other one holds it. I can't look, Efua.”"
         <cite>"Uncle Kojo"</cite>
       </blockquote>
-      <label>
-        "Name on the cup" <input maxlength={longest_name} placeholder={usual_name} value={edit @name}/>
-      </label>
+      if trophy is none {
+        <label>
+          "Name on the cup"
+          <input maxlength={longest_name} placeholder={usual_name} value={edit @name}/>
+        </label>
+      }
       <button class="primary" autofocus><Icon name={icons.download}/>"Save the picture"</button>
-      <button type="button" disabled={not play.has_drawing} on.click={cabinet.put_in(@title, Leftovers(play.game.picture))}>
-        <Icon name={icons.shelving_unit}/>"Put it in the cabinet"
+      if trophy is none {
+        <button
+          type="button"
+          disabled={not play.has_drawing}
+          on.click={cabinet.put_in(@title, Leftovers(play.game.picture))}
+        >
+          <Icon name={icons.shelving_unit}/>"Put it in the cabinet"
+        </button>
+      }
+      <button type="button" on.click={on.close()}>
+        if trophy is none { "Play on" } else { "Back to the cabinet" }
       </button>
-      <button type="button" on.click={on.close()}>"Play on"</button>
       <p role="status">{commands.notice}</p>
     </form>
   </dialog.Dialog>
