@@ -25,8 +25,8 @@ pub table Moment | is_big: Bool | headline: Str         | detail: Str {
   redo           | true         | "Decision overturned" | "The fold stands"
   fresh_mound    | true         | "Fresh mound"         | "Undo brings the last one back"
   substitution   | true         | "Substitution"        | "Your latest drawing comes on"
-  trophy_in | true | "Silverware" | "One more for the cabinet"
-  trophy_on | true | "Substitution" | "An old champion comes back on"
+  trophy_in      | true         | "Silverware"          | "One more for the cabinet"
+  trophy_on      | true         | "Substitution"        | "An old champion comes back on"
 }
 
 const full_bloom_age = 5

@@ -32,7 +32,7 @@ pub fn Dough.after_all(take self, moves: [Move]) -> Dough {
   dough
 }
 
-fn Layer.windings(self, spot: Point) -> Int { @outlines.sum(outline => outline.windings(spot)) }
+pub fn Layer.windings(self, spot: Point) -> Int { @outlines.sum(outline => outline.windings(spot)) }
 
 fn Layer.after(self, move: Move) -> Layer {
   var outlines = List<Frozen<Outline>>()

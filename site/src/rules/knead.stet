@@ -147,6 +147,8 @@ fn Web.pinch_threads(edit self, width: F64) {
 
   var unpaired = Map<Int, List<Int>>()
   for edge in 0..@points.size {
+    // An edge with no length is never a thread's side, and a file could have thousands in one cell.
+    if @points[edge] == @points[@next[edge]] { continue }
     cell = cell_of(@points[edge].toward(@points[@next[edge]], 0.5), width)
     edit others = unpaired.get_or_insert(cell, [])
     if others.find_where(other => @is_thread(edge, other, width)) is some(found) {

@@ -62,3 +62,8 @@ test "one kneading keeps nearly all of each colour, and changes nothing a pixel 
     expect lighter.dye_at(spot) == busy.dye_at(spot) or not is_solid(busy, spot)
   }
 }
+
+test "a pile of points on one spot is kneaded away without comparing each with all the rest" {
+  pile = Frozen.of(Outline(List.filled(45_001, middle)))
+  expect kneaded(Dough { layers: [Layer { dye: :pepper, outlines: [pile] }] }).is_plain()
+}

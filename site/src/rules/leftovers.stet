@@ -43,6 +43,10 @@ pub fn Leftovers.picture(self) -> Picture {
   Picture { dough: Dough { layers }, tally: @tally }
 }
 
+pub fn Leftovers.point_count(self) -> Int { @patches.sum(patch => patch.points.size) }
+
+pub fn Leftovers.has_empty_patch(self) -> Bool { @patches.any(patch => patch.points.is_empty()) }
+
 pub fn Leftovers.from_game(game: Game) -> Leftovers {
   cleared = game.cleared_drawing() else return Leftovers(game.picture)
   Leftovers { ..Leftovers(cleared), is_cleared: true }

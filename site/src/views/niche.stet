@@ -42,7 +42,11 @@ pub view Niche(id: Str, plaque: Plaque?, on.shot: Trophy) {
           <button class="primary" on.click={cabinet.bring_on(id)}>
             <Icon name={icons.arrow_left_right}/>"Bring it on"
           </button>
-          <button on.click={if await cabinet.fetch(id, known) is some(found) { await on.shot(found) }}>"Trophy shot"</button>
+          <button
+            on.click={if await cabinet.fetch(id, known) is some(found) { await on.shot(found) }}
+          >
+            "Trophy shot"
+          </button>
           <button id="rename-{id}" on.click={@is_renaming = true}>"Rename"</button>
         }
         <button on.click={cabinet.remove(id, @name)}>"Remove"</button>

@@ -33,7 +33,9 @@ pub view Showcase(on.close) {
         }
         :showing(exhibits) => {
           <ul>
-            for exhibit in exhibits { <Niche id={exhibit.id} plaque={exhibit.plaque} on.shot={@posing = value}/> }
+            for exhibit in exhibits {
+              <Niche id={exhibit.id} plaque={exhibit.plaque} on.shot={@posing = value}/>
+            }
           </ul>
         }
       }
