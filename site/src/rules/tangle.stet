@@ -8,9 +8,9 @@ import ./point { Point }
 // A move splits each long edge that it reaches, so a few could become millions of points.
 const most_length = 2.0 * longest_edge * F64(most_points)
 
-// A dab has to cut a hole in each thickness of colour under it. In play there's seldom more than
-// one.
-const most_thicknesses = 64
+// A dab has to cut a hole in each thickness of colour under it. Hairlines cross as they're folded,
+// and two hundred tight circles with a wet hand have piled up 42.
+const most_thicknesses = 500
 
 const edges_between_soundings = 101
 
