@@ -10,6 +10,7 @@ import ./rules/bench
 import ./rules/leftovers { Leftovers }
 import ./rules/shelves { Exhibit, next_arrival }
 import ./rules/trophy { Name, Plaque, Trophy }
+import ./rules/trophy_file { Refusal }
 import ./vault
 
 const storage_trouble = "This browser's storage is full or switched off."
@@ -45,6 +46,29 @@ pub action put_in(name: Name, drawing: Leftovers) {
 
   say("")
   await one_tab_at_a_time(() => await present(dated_today(name, drawing)))
+}
+
+pub action open_file(file: File) {
+  queue if running
+
+  say("")
+  trophy = await trophy_in(file) catch refusal {
+    return warn("“{Files.name(file)}” can't go in the cabinet. {refusal.reason}")
+  }
+
+  await one_tab_at_a_time(() => await present(trophy))
+}
+
+fn trophy_in(file: File) -> Trophy {
+  if Files.size(file) > trophy_file.most_bytes { fail Refusal.too_large }
+  trophy_file.opened(await Files.read_bytes(file) else fail Refusal.unreadable)
+}
+
+pub fn save_copy(id: Str, plaque: Plaque) {
+  trophy = await fetch(id, plaque) else return
+  text = trophy_file.written(trophy)
+  Files.download(File([text], "{trophy.name}.fufu.json", type: "application/json"))
+  say("A copy of “{trophy.name}” is on its way to your downloads.")
 }
 
 pub action bring_on(id: Text) {

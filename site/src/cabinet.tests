@@ -1,8 +1,9 @@
-import test_tabs { BrowserTab, becomes_true, css, role, wait }
+import test_tabs { BrowserTab, becomes_true, css, open_tab, role, wait }
 import ./driver {
-  color, cross_section, fold, fufu, hold, lists, offer, open_match, put_in, save_trophy, score,
-  sobolo, status, tap, three_rings,
+  beat, point, survey, color, cross_section, fold, fufu, hold, lists, offer, open_match, put_in,
+  save_trophy, score, sobolo, status, tap, three_rings,
 }
+import ./rules/trophy_file { file_with }
 
 with test_tabs
 
@@ -149,6 +150,7 @@ test "case 6: if the mound can't be benched, nothing comes on" {
   wait(1s)
   expect lists(tab, ["A 1 – 1"]) and score(tab) == "2 – 2"
   expect color(tab, -200.0, 38.0) == sobolo and color(tab, 200.0, 38.0) == sobolo
+  expect trophy_file.opened(copy_of(tab, 1)).name == "A"
 
   tab.set_storage_full(false)
   bring_on_from(tab, 1)
@@ -303,4 +305,73 @@ test "case 3: a trophy's shot, a second of the same name, a rename and a removal
   tab.reload()
   tab.click("Cabinet")
   expect lists(tab, ["Three rings 4 – 4", "cat 2 3 – 3"])
+}
+
+fn copy_of(tab: BrowserTab, place: Int) -> List<u8> {
+  earlier = tab.downloads().size
+  offer(tab, place, "Save a copy")
+  expect becomes_true(10s, () => tab.downloads().size > earlier)
+  tab.downloads()[earlier].body
+}
+
+fn choose(tab: BrowserTab, name: Str, file: [u8]) -> Text {
+  tab.add_file(name, "application/octet-stream", file)
+  tab.type(css("input[type=file]"), name)
+  status(tab)
+}
+
+test "case 7: a copy is carried to another browser, with its own name, date and figures" {
+  set_time_limit(300s)
+  tab = open_match()
+  point(tab, 0.0, 0.0)
+  for _ in 0..8 { beat(tab, 100ms, 400ms) }
+  _ = put_in(tab, "Rose")
+  png = save_trophy(tab)
+  tab.click("Cabinet")
+  file = copy_of(tab, 1)
+  expect tab.downloads()[1].name == "Rose.fufu.json"
+  tab.reload()
+  wait(200ms)
+  rose = survey(tab)
+  tab.close()
+  wait(48h)
+
+  other = open_tab("/", browser: "other")
+  other.set_frame_rate(20)
+  other.click("Cabinet")
+  expect choose(other, "rose", file) == "“Rose” is in the cabinet. Ayekoo!"
+  expect other.texts(css("time")) == ["Mar 1, 2027"] and score(other) == "0 – 0"
+  expect choose(other, "rose", file) == "“Rose” is already in the cabinet."
+  expect choose(other, "none", []) == "“none” can't go in the cabinet. It's empty."
+  expect choose(other, "half", file[..file.size / 2]).ends_with("It has been cut short.")
+  expect choose(other, "png", png).ends_with("It isn't a copy of a trophy.")
+  expect lists(other, ["Rose 8 – 8"]) and color(other, 0.0, 15.0) == fufu
+
+  bring_on_from(other, 1)
+  expect other.is_visible("1 rose") and survey(other) == rose
+}
+
+test "the oddest file that's let in is the latest arrival, and can be played on" {
+  set_time_limit(120s)
+  tab = open_match()
+  tap(tab, 0.0, 0.0)
+  _ = put_in(tab, "Ring")
+  most = "1000000000000"
+  file = file_with(
+    ["turns", "thumps", "petals", "feathers", "roses"].map(it => "\"{it}\":{most}").join(","),
+    ["[0,0]", "[-1000000,-1000000],[1000000,1000000],[0,0],[1000000,-1000000]"],
+  )
+  odd = file.replace("2027-01-08", each("0000-01-01", "9999-12-31")).replace("A", "W".repeat(32))
+  tab.resize(390, 800)
+  tab.click("Cabinet")
+  _ = choose(tab, "odd", odd)
+  tab.reload()
+  tab.click("Cabinet")
+  expect lists(tab, ["{"W".repeat(32)} {most} – {most}", "Ring 1 – 1"])
+  expect not tab.overflows_horizontally(css("#shelves"))
+  bring_on_from(tab, 1)
+  tap(tab, 0.0, 0.0)
+  tab.reload()
+  expect score(tab) == "1000000000001 – 1000000000001"
+  expect not tab.overflows_horizontally(css("html"))
 }

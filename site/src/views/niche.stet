@@ -47,6 +47,7 @@ pub view Niche(id: Str, plaque: Plaque?, on.shot: Trophy) {
           >
             "Trophy shot"
           </button>
+          <button on.click={await cabinet.save_copy(id, known)}>"Save a copy"</button>
           <button id="rename-{id}" on.click={@is_renaming = true}>"Rename"</button>
         }
         <button on.click={cabinet.remove(id, @name)}>"Remove"</button>

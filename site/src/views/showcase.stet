@@ -1,4 +1,6 @@
 // The trophy cabinet, with its doors open.
+import icons { Icon }
+import uploads
 import widgets/dialog
 import ../cabinet
 import ../commands
@@ -19,6 +21,9 @@ pub view Showcase(on.close) {
   <dialog.Dialog class="cabinet" aria-label="The trophy cabinet" on.close={on.close()}>
     <header>
       <h2><small>"Fufu United"</small> "The trophy cabinet"</h2>
+      <uploads.FileButton multiple={false} on.files={for file in value { cabinet.open_file(file) }}>
+        <Icon name={icons.folder_open}/>"Open a file"
+      </uploads.FileButton>
       <button autofocus on.click={on.close()}>"Play on"</button>
     </header>
     <div id="shelves" tabindex="-1">
@@ -28,7 +33,8 @@ pub view Showcase(on.close) {
         :showing([]) => {
           <p class="bare">
             <strong>"No silverware yet"</strong>
-            "Make a drawing, go to Trophy shot, and press “Put it in the cabinet”."
+            "Make a drawing, go to Trophy shot, and press “Put it in the cabinet”. "
+            "Or open a file that holds a copy of a trophy."
           </p>
         }
         :showing(exhibits) => {
