@@ -39,21 +39,21 @@ svg {
 .desk b { text-transform: uppercase }
 .tissues { color: #bfe6f5 }
 
+/* Bubbles stack upward from the newest. Any that won't fit whole wrap to a column out of sight. */
 [role="log"] {
   display: flex;
   flex: 1;
-  flex-direction: column;
+  flex-flow: column-reverse wrap;
   justify-content: flex-end;
-  gap: 0.5rem;
+  gap: 0.5rem 2rem;
   min-height: 0;
   padding: 0.9rem 0.7rem 0.7rem;
-  overflow: hidden;
-  mask: linear-gradient(transparent, black 0.9rem);
+  overflow: clip;
 }
 
 .remark {
   position: relative;
-  max-width: 92%;
+  width: 92%;
   margin: 0;
   padding: 0.5rem 0.7rem;
   color: var(--ink);
@@ -65,9 +65,8 @@ svg {
 }
 
 .remark:nth-last-child(-n + 2) { opacity: 1 }
-.remark:last-child { margin-bottom: auto }
-.by-efua { align-self: start; border-radius: 0.2rem 0.8rem 0.8rem; background: #fbe3a0 }
-.by-kojo { align-self: end; border-radius: 0.8rem 0.2rem 0.8rem 0.8rem; background: #d9e8fb }
+.by-efua { margin-right: 8%; border-radius: 0.2rem 0.8rem 0.8rem; background: #fbe3a0 }
+.by-kojo { margin-left: 8%; border-radius: 0.8rem 0.2rem 0.8rem 0.8rem; background: #d9e8fb }
 
 @keyframes speak { from { opacity: 0; translate: 0 0.8rem } }
 @keyframes talk { 50% { scale: 0.85 0.35 } }
@@ -79,10 +78,10 @@ svg {
 
 /* On a phone the booth is a strip under the picture, with only the latest remark. */
 @media (max-width: 62rem) {
-  .booth { display: grid; grid-template: 1fr auto / 38% 1fr; min-height: 6.4rem }
-  svg { height: 100%; min-height: 0 }
+  .booth { display: grid; grid-template: 1fr auto / 38% 1fr; min-height: 6.4rem; contain: none }
+  svg { height: 100%; min-height: 0; contain: size }
   .desk { grid-row: 2 }
   .desk b, .remark:not(:last-child) { display: none }
-  [role="log"] { grid-area: 1 / 2 / 3; padding: 0.4rem; mask: none }
-  .remark { max-width: none; margin-top: auto; font-size: 0.85rem }
+  [role="log"] { grid-area: 1 / 2 / 3; justify-content: center; padding: 0.4rem }
+  .remark { width: auto; margin: 0; font-size: 0.85rem }
 }

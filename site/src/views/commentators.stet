@@ -17,7 +17,7 @@ pub view Commentators() {
     </p>
     <div role="log" aria-label="What they're saying">
       for remark in play.booth.remarks {
-        <p class="remark by-{remark.line.speaker.name}">
+        <p class="remark by-{remark.line.speaker.name}" style.order={-remark.id}>
           <span class="sr-only">"{remark.line.speaker.label}: "</span>
           {remark.line.words}
         </p>
