@@ -79,6 +79,8 @@ button:not(.primary, :disabled):hover { background: #24553f }
 button.primary { color: var(--ink); background: var(--gold) }
 
 dialog { color: var(--cream); background: var(--night); border: 1px solid var(--line) }
+dialog.confirm h2 { margin-bottom: 0.6rem; color: var(--gold); font-size: 1.4rem; letter-spacing: 0; text-transform: none; overflow-wrap: anywhere }
+dialog.confirm button.danger { background: var(--red) }
 dialog::backdrop { background: #020a06cc }
 
 /* The sides grow and shrink with the picture, so that a short window needs no scrolling. */

@@ -10,7 +10,7 @@ pub view KeysHelp(on.close) {
     </header>
     <p>
       "Tab to the mortar, and steer with the arrow keys. Your hand is in the bowl for as long as "
-      "you hold Space."
+      "you hold Space. In the cabinet, Left, Right, Home and End go from one trophy to another."
     </p>
     <shortcuts.Sheet commands={commands.all()}/>
   </dialog.Dialog>

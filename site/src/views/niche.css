@@ -47,7 +47,7 @@ h3 { margin: 0; color: inherit; font: italic 800 1.15rem/1.15 var(--font-sport) 
   border-image: linear-gradient(#c98a4e, #8a4a22 0.2rem, #5c2b11 0.7rem, #1d0c04 0.75rem, #3a1a0a 1.2rem, #2c1307) fill 0 / 0 / 0 100vw 0 0;
 }
 
-button { min-width: 0; min-height: 2.3rem; padding: 0 0.2rem; font-size: 0.9rem; white-space: nowrap }
-.primary { grid-column: span 2; font-size: 1.05rem }
+button { width: 100%; min-width: 0; min-height: 2.3rem; padding: 0 0.15rem; font: 700 0.9rem/1 var(--font-sport); white-space: normal }
+.primary, button:only-child { grid-column: span 2; font-size: 1.05rem }
 form { display: contents }
 input { grid-column: span 2; width: 100%; min-width: 0; margin: 0; font-size: max(1rem, 16px) }

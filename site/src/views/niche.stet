@@ -11,7 +11,7 @@ import ./wipes
 // These have a plaque, but their drawings couldn't be read.
 var damaged = Set<Text>()
 
-pub view Niche(id: Str, plaque: Plaque?, on.shot: Trophy) {
+pub view Niche(id: Str, plaque: Plaque?, on.shot: Trophy, ...li) {
   var is_renaming = false
   live name: Text = plaque?.name else "Unknown trophy"
 
@@ -20,7 +20,7 @@ pub view Niche(id: Str, plaque: Plaque?, on.shot: Trophy) {
     Window.focus("rename-{id}")
   }
 
-  <li>
+  <li ...>
     <div class="spotlight">
       if plaque is not none { <Cup id={id} name={@name} key={wipes.count}/> }
       if plaque is none or @damaged.has(id) { <p>"This trophy can't be read."</p> }

@@ -46,7 +46,7 @@ h2 small { display: block; color: var(--cream); font: 700 0.8rem/1.5 var(--font-
   margin: 0;
   overflow-y: auto;
   overscroll-behavior: contain;
-  scroll-padding-block: 16rem 1rem;
+  scroll-padding-block: 45% 1rem;
   scrollbar-color: #c8901c #081a13;
   outline: none;
   border: 2px solid #c8901c;
@@ -75,4 +75,4 @@ ul {
 
 .bare strong { display: block; color: var(--gold); font: italic 700 1.8rem/1.5 var(--font-sport); text-transform: uppercase }
 
-[role="status"] { min-height: 2.5rem; margin: 0; padding: 0.55rem 0.3rem; color: #ffe9a3; font-size: 0.95rem; text-align: center }
+[role="status"] { min-height: 2.5rem; margin: 0; padding: 0.55rem 0.3rem; color: #ffe9a3; font-size: 0.95rem; text-align: center; overflow-wrap: anywhere }

@@ -39,8 +39,13 @@ pub view Showcase(on.close) {
         }
         :showing(exhibits) => {
           <ul>
-            for exhibit in exhibits {
-              <Niche id={exhibit.id} plaque={exhibit.plaque} on.shot={@posing = value}/>
+            for place, exhibit in exhibits {
+              <Niche
+                id={exhibit.id}
+                plaque={exhibit.plaque}
+                on.shot={@posing = value}
+                on.keydown={walk(event, place, exhibits.size)}
+              />
             }
           </ul>
         }
@@ -49,4 +54,19 @@ pub view Showcase(on.close) {
     <p role="status">{commands.notice}</p>
   </dialog.Dialog>
   if @posing is some(trophy) { <TrophyShot trophy={trophy} on.close={stop_posing()}/> }
+}
+
+// Tab stops at every button, so these keys go from one trophy to the next.
+fn walk(event: KeyEvent, place: Int, count: Int) {
+  if event.in_text_field or event.ctrl or event.alt or event.meta { return }
+  next = match event.key {
+    "ArrowLeft" => max(place - 1, 0)
+    "ArrowRight" => min(place + 1, count - 1)
+    "Home" => 0
+    "End" => count - 1
+    else => return
+  }
+
+  event.prevent_default()
+  Window.focus_match("#shelves li:nth-child({next + 1}) button", 0)
 }

@@ -1,6 +1,6 @@
 import test_tabs { becomes_true, css, open_blank_tab, role, wait }
 import ../driver {
-  bowl, fold, is_sobolo_on_shelf, lists, open_match, put_in, score, tap, three_rings,
+  bowl, fold, is_sobolo_on_shelf, lists, open_match, put_in, score, status, tap, three_rings,
 }
 
 with test_tabs
@@ -70,4 +70,24 @@ test "an open cabinet shows what another tab puts in" {
   tap(tab, 0.0, 0.0)
   _ = put_in(tab, "Ring")
   expect lists(watching, ["Ring 1 – 1"])
+}
+
+test "on a phone, the keys alone put trophies in, and walk along the shelves to bring one on" {
+  set_time_limit(120s)
+  tab = open_match()
+  tab.resize(390, 800)
+  for _ in 0..3 {
+    tab.press_in(bowl(), "space")
+    wait(2s)
+    for key in ["t", "tab", "enter"] { tab.press(key) }
+    expect status(tab).ends_with("is in the cabinet. Ayekoo!")
+    answer = tab.bounding_box(css("dialog [role=status]"))
+    expect answer.y + answer.height <= 800.0 and not answer.overlaps(tab.bounding_box("Play on"))
+    tab.press("escape")
+  }
+
+  for key in ["c", "tab", "end", "right", "left"] { tab.press(key) }
+  expect not tab.overflows_horizontally(css("html, dialog, #shelves, #shelves button"))
+  tab.press("enter")
+  expect becomes_true(10s, () => score(tab) == "2 – 2") and tab.is_focused(bowl())
 }
