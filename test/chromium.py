@@ -22,7 +22,12 @@ class Chromium:
              "--remote-debugging-pipe", f"--user-data-dir={profile}"],
             stdin=subprocess.PIPE, stdout=subprocess.PIPE)
         self.ids, self.unread, self.session = itertools.count(1), b"", {}
-        tab = self.call("Target.createTarget", url="about:blank")
+        self.open_window("about:blank")
+
+    def open_window(self, url):
+        """Later calls go to the new window, until `session` is set to another's."""
+        self.session = {}
+        tab = self.call("Target.createTarget", url=url, newWindow=True)
         self.session = self.call("Target.attachToTarget", flatten=True, **tab)
 
     def call(self, method, **params):
@@ -38,7 +43,8 @@ class Chromium:
                 return reply["result"]
 
     def evaluate(self, script):
-        reply = self.call("Runtime.evaluate", expression=script, returnByValue=True)
+        reply = self.call("Runtime.evaluate", expression=script, returnByValue=True,
+                          awaitPromise=True)
         assert "exceptionDetails" not in reply, reply
         return reply["result"].get("value")
 
@@ -52,9 +58,20 @@ class Chromium:
         for kind in ["keyDown", "keyUp"]:
             self.call("Input.dispatchKeyEvent", type=kind, key=key, **details)
 
+    def click(self, label):
+        self.evaluate(f"{button(label)}.click()")
+
+    def trophies(self):
+        return self.evaluate('[...document.querySelectorAll(".plaque h3")].map(h => h.textContent)')
+
     def close(self):
         self.process.terminate()
         self.process.wait()
+
+
+def button(label):
+    """JavaScript for the first button with this label."""
+    return f'[...document.querySelectorAll("button")].find(b => b.textContent === "{label}")'
 
 
 def wait_until(what, condition):

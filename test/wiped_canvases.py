@@ -19,13 +19,23 @@ def is_still(page):
     return page.evaluate(PIXELS) == earlier
 
 
+def survives_wipe(page):
+    wait_until("the page is still", lambda: is_still(page))
+    before = page.evaluate(PIXELS)
+    page.evaluate(WIPE)
+    wait_until("each canvas has its pixels back", lambda: page.evaluate(PIXELS) == before)
+
+
 with open_match() as page:
     page.press(" ")
     wait_until("the pestle lands", lambda: page.says("1 – 1"))
     page.press("t")
     wait_until("the trophy is presented", lambda: page.shows("#trophy"))
-    wait_until("the page is still", lambda: is_still(page))
+    survives_wipe(page)
 
-    before = page.evaluate(PIXELS)
-    page.evaluate(WIPE)
-    wait_until("each canvas has its pixels back", lambda: page.evaluate(PIXELS) == before)
+    page.click("Put it in the cabinet")
+    wait_until("it's stored", lambda: page.says("is in the cabinet"))
+    page.click("Play on")
+    page.click("Cabinet")
+    wait_until("it's on a shelf", lambda: page.shows("#shelves canvas"))
+    survives_wipe(page)

@@ -1,0 +1,103 @@
+#!/usr/bin/env python3
+"""Case 8: thirty drawings near the limit on points, on a phone, in real time."""
+import json
+import math
+import time
+
+from chromium import button, open_match, wait_until
+
+DYES = "sobolo pepper palm_oil turmeric kontomire pea_flower purple_yam shito".split()
+DOUGH = 'document.querySelector("#dough").toDataURL()'
+NEXT_FRAME = "new Promise(requestAnimationFrame)"
+
+# This is the page's own time, from the start of a visit until its mortar has been painted.
+NOTE_WHEN_READY = """(function look() {
+  if (document.querySelector("#mortar[width]")) window.readyAt = performance.now();
+  else requestAnimationFrame(look);
+})()"""
+
+# Gives the milliseconds until all thirty are listed, and until the last has its picture.
+TIME_CABINET = f"""(async () => {{
+  const start = performance.now(), cups = () => document.querySelectorAll("#shelves canvas");
+  const painted = new Set(), pens = CanvasRenderingContext2D.prototype, stroke = pens.stroke;
+  pens.stroke = function (...path) {{ painted.add(this.canvas); stroke.apply(this, path) }};
+  {button("Cabinet")}.click();
+  do await {NEXT_FRAME}; while (cups().length < 30);
+  await {NEXT_FRAME};
+  const listed = performance.now();
+  do await {NEXT_FRAME}; while (![...cups()].every(cup => painted.has(cup)));
+  return [listed - start, performance.now() - listed];
+}})()"""
+
+
+def drawing(number):
+    """Fifty-five wavy bands, with 44,000 points in all."""
+    def edge(radius, way):
+        angles = [way * math.tau * i / 400 for i in range(400)]
+        reaches = [radius * (1 + 0.08 * math.sin((number + 3) * angle)) for angle in angles]
+        return [[round(r * math.cos(a)), round(r * math.sin(a))] for r, a in zip(reaches, angles)]
+
+    patches = [{"dye": DYES[band % 8], "points": edge(2000 + 750 * band + width, way)}
+               for band in range(55) for width, way in [(500, 1), (0, -1)]]
+    return {"patches": patches, "tally": {"turns": 90, "thumps": 90}}
+
+
+def visit(page):
+    page.evaluate("window.readyAt = undefined")
+    page.call("Page.reload")
+    wait_until("the mortar is painted", lambda: page.evaluate("window.readyAt"))
+    return page.evaluate("window.readyAt")
+
+
+def open_file(page, name, contents):
+    text = json.dumps({"kind": "fufu_trophy", "name": name, "date": "2027-01-08",
+                       "drawing": contents})
+    page.evaluate(f"""{{
+      const chosen = new DataTransfer(), field = document.querySelector("input[type=file]");
+      chosen.items.add(new File([{json.dumps(text)}], "copy"));
+      field.files = chosen.files;
+      field.dispatchEvent(new Event("change", {{ bubbles: true }}));
+    }}""")
+    wait_until(f"{name} is in", lambda: page.says(f"“{name}” is in the cabinet"))
+
+
+with open_match() as page:
+    page.call("Page.enable")
+    page.call("Page.addScriptToEvaluateOnNewDocument", source=NOTE_WHEN_READY)
+    page.call("Emulation.setDeviceMetricsOverride", width=390, height=800, deviceScaleFactor=1,
+              mobile=True)
+    page.evaluate(f"localStorage['stet-account/:unsent/leftovers'] = '{json.dumps(drawing(0))}'")
+    ready_with_none = visit(page)
+    oldest = page.evaluate(DOUGH)
+    page.press("t")
+    page.click("Put it in the cabinet")
+    wait_until("the first is in", lambda: page.says("is in the cabinet"))
+    page.click("Play on")
+    page.click("Cabinet")
+    for number in range(1, 30):
+        open_file(page, f"No. {number}", drawing(number))
+    page.click("Bring it on")
+    wait_until("the latest comes on", lambda: page.evaluate(DOUGH) != oldest)
+
+    # Other scripts run beside this one, so it takes the best of a few visits.
+    times = []
+    for _ in range(3):
+        later = visit(page) - ready_with_none
+        assert page.evaluate(f"{button('Undo')}.getBoundingClientRect().bottom") <= 800
+        times.append([later, *page.evaluate(TIME_CABINET)])
+    later, listed, pictured = [round(min(column)) for column in zip(*times)]
+    print(f"Ready {later} ms later, listed in {listed} ms, and pictured in {pictured} ms more")
+    assert later <= 1000 and listed <= 1000 and pictured <= 5000
+
+    assert page.trophies() == [f"No. {n}" for n in range(29, 0, -1)] + ["Your Turn, My Turn"]
+    assert page.evaluate("""[...document.querySelectorAll("html, dialog, #shelves")]
+      .every(box => box.scrollWidth <= box.clientWidth)""")
+
+    visit(page)
+    page.press("c")
+    wait_until("they're listed", lambda: len(page.trophies()) == 30)
+    page.press("Tab", windowsVirtualKeyCode=9)
+    page.press("End", windowsVirtualKeyCode=35)
+    time.sleep(0.2)
+    page.press("Enter", windowsVirtualKeyCode=13, text="\r")
+    wait_until("the oldest looks as it did", lambda: page.evaluate(DOUGH) == oldest)
