@@ -1,7 +1,10 @@
 import widgets/dialog
 import widgets/shortcuts
 import widgets/toasts
+import ./cabinet
 import ./commands
+import ./play
+import ./vault
 import ./views/showcase { Showcase }
 import ./views/commentators { Commentators }
 import ./views/keys_help { KeysHelp }
@@ -10,6 +13,22 @@ import ./views/overlay { Overlay }
 import ./views/playbook { Playbook }
 import ./views/stage { Stage }
 import ./views/trophy_shot { TrophyShot }
+
+// A trophy only replaces a drawing that the cabinet holds, and only leaves if the person agrees.
+claim before play.bring_on(_, benched) {
+  benched is not some(mound) or cabinet.make_safe(mound) returned true
+}
+
+claim before vault.remove(_) { dialog.confirm returned true }
+
+// Nothing else can write to the cabinet. Taking a lock counts as using storage, but the work that's
+// done under it isn't let off.
+claim never uses Storage.set_file except [
+  vault.add,
+  vault.rename,
+  vault.remove,
+  cabinet.one_tab_at_a_time,
+]
 
 var listener = shortcuts.Listener()
 

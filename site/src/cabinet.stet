@@ -86,18 +86,26 @@ fn substitute(id: Str) {
 
   // If a turn is begun meanwhile, the trophy stays where it is. If another tab changes the mound,
   // that drawing has to be benched too.
-  var benched: Leftovers? = none
   while not play.game.pestle.sees_hand() and not play.game.pestle.is_due {
-    if play.bring_on(trophy, benched) { return commands.close_dialog() }
     benched = bench.to_bench(play.game)
     if benched is some(mound) and not await make_safe(mound) {
       return warn("The mound couldn't be put in the cabinet, so nothing came on. {storage_trouble}")
     }
+
+    if play.bring_on(trophy, benched) { return commands.close_dialog() }
   }
 }
 
 // Returns true if the cabinet has the drawing, under any name.
 fn make_safe(drawing: Leftovers) -> Bool {
+  claim if result {
+    any_holds(_, drawing) returned true or vault.add returned true
+  }
+
+  claim before vault.add(trophy, _) {
+    trophy.drawing == drawing and trophy.name == "Left on the bench"
+  }
+
   stored = await vault.exhibits() else return false
   if await any_holds(stored, drawing) { return true }
   is_added = await vault.add(dated_today("Left on the bench", drawing), next_arrival(stored))
@@ -172,6 +180,8 @@ fn present(trophy: Trophy) {
 
 // This reads the drawings themselves, so a trophy that's damaged doesn't count as holding one.
 fn any_holds(exhibits: [Exhibit], drawing: Leftovers) -> Bool {
+  claim if result { last vault.drawing_of returned found and found == drawing }
+
   for exhibit in exhibits {
     if exhibit.plaque?.tally != drawing.tally { continue }
     if await vault.drawing_of(exhibit.id) == drawing { return true }

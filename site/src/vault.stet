@@ -39,14 +39,27 @@ pub fn drawing_of(id: Str) -> Leftovers? {
 
 // These three return true once the change is on disk.
 pub fn add(trophy: Trophy, arrival: Size) -> Bool {
+  claim before Storage.set_file(key, _) {
+    last page.uuid returned id and key == "cabinet/trophy/{id}"
+  }
+
+  claim result == Storage.set_file returned true
+
   await Storage.set_file("{trophies}{page.uuid()}", File([trophy.stored(arrival)], "trophy"))
 }
 
 pub fn rename(id: Str, name: Name) -> Bool {
+  claim before Storage.set_file(key, _) { key == "cabinet/name/{id}" }
+  claim result == Storage.set_file returned true
+
   await Storage.set_file("{new_names}{id}", File([json.encode(name)], "name"))
 }
 
 pub fn remove(id: Str) -> Bool {
+  claim before Storage.set_file(key, _) {
+    key == "cabinet/trophy/{id}" or key == "cabinet/name/{id}"
+  }
+
   if not await Storage.set_file("{trophies}{id}", none) { return false }
 
   // If this fails, it leaves a few bytes that nothing reads.

@@ -37,6 +37,13 @@ pub fn kneaded(take dough: Dough, limit: Size = most_points) -> Dough {
   if point_count(dough) <= limit { return dough }
   var lighter = dough, width = finest_thread
   while point_count(lighter) > limit - limit / 5 {
+    invariant is_latest(lighter, old dough)
+    invariant if kneaded_once called {
+      last kneaded_once(_, finer) returned _ and identical(width, finer * 1.6)
+    } else {
+      width == 0.1
+    }
+
     lighter = kneaded_once(lighter, width)
     width *= 1.6
   }

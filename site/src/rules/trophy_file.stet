@@ -44,6 +44,13 @@ pub fn written(trophy: Trophy) -> Text {
 }
 
 pub fn opened(file: [u8]) -> Trophy fails Refusal {
+  claim if succeeds {
+    1 <= result.drawing.tally.turns
+      and 0 <= result.drawing.tally.thumps <= result.drawing.tally.turns
+  }
+
+  claim if succeeds { result.drawing.point_count() <= 45_000 }
+
   if file.is_empty() { fail :empty }
   contents = json.decode<Contents>(file) catch e {
     starts_right = file.starts_with(opening) or opening.bytes.starts_with(file)
