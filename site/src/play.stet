@@ -135,6 +135,8 @@ pub fn clear() {
 
 // Returns false if the mound has a drawing other than the one that was benched.
 pub fn bring_on(trophy: Leftovers, benched: Leftovers?) -> Bool {
+  claim if result { bench.swap(benched: benched) returned true }
+
   if not bench.swap(edit @game, trophy, benched) { return false }
   show_new_play()
   keep_leftovers()
