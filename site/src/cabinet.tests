@@ -288,6 +288,7 @@ test "case 3: a trophy's shot, a second of the same name, a rename and a removal
   expect becomes_true(10s, () => tab.downloads().size == 2)
   expect tab.downloads()[1].name == "Three rings.png" and tab.downloads()[1].body == rings_shot
   tab.press("escape")
+  expect tab.is_focused(css("#shelves li:nth-child(2) button", text: "Trophy shot"))
   tab.click("Play on")
   expect score(tab) == "4 – 4"
 
