@@ -21,15 +21,19 @@ pub type Game {
   pub readonly folding_hand: Int? = none,
   // Whether any hand has been interrupted since the latest turn began.
   pub readonly was_interrupted: Bool = false,
+  // Whether the thump that's on its way is an extra one. It only becomes a step once it lands.
+  pub readonly is_extra_due: Bool = false,
   rhythm: Rhythm = Rhythm(),
   idle_ms: Size = 0,
 }
   claim @folding_hand is not some(id) or (@pestle.hands.has(id) and @picture.turn is not none)
-  // A thump is only ever owed to the latest turn, after its fold, and no turn is thumped twice.
+  // A thump is only ever owed to the latest turn, after its fold, and no turn is thumped twice
+  // unasked.
   claim if @pestle.is_due { @folding_hand is none and not @was_interrupted }
   claim if @pestle.is_due or @folding_hand is not none {
-    @picture.turn is some(turn) and not turn.has_landed and @undone.is_empty()
+    @picture.turn is some(turn) and (@is_extra_due or not turn.has_landed) and @undone.is_empty()
   }
+  claim if @is_extra_due { @pestle.is_due and @pestle.hands.is_empty() }
   claim @past.size + @undone.size <= most_undos
 
 pub fn Game.new(take picture: Picture = Picture {}) -> Game {
@@ -61,7 +65,7 @@ pub fn Game.press(edit self, id: Int, at: Point, dab: Dab, made_ms: Size) -> ign
   if @folding_hand is some(other) and other != id { return false }
 
   // The pestle follows the hand, so it gives up any thump that it owed the last turn.
-  @pestle.call_off()
+  @call_off()
   @rhythm.hear(made_ms)
   @remember()
   @picture.begin(Turn(dab, on_dough(at), @rhythm.beat, @picture.last_spot()))
@@ -107,9 +111,19 @@ pub fn Game.interrupt(edit self, id: Int) {
   claim @pestle.height == old @pestle.height and has_same_pictures(old self, self)
 
   if not @pestle.hands.has(id) { return }
-  @pestle.call_off()
+  @call_off()
   @was_interrupted = true
   @remove_hand(id)
+}
+
+// Asks for an extra thump where the latest turn left off. Returns true if that calls for one.
+pub fn Game.ask(edit self) -> ignorable Bool {
+  if not @can_ask() or @pestle.is_due { return false }
+  @undone.clear()
+  @rhythm = Rhythm()
+  @pestle.call_from_top()
+  @is_extra_due = true
+  true
 }
 
 // Lets time pass, and returns true if the pestle has just landed.
@@ -132,19 +146,37 @@ pub fn Game.tick(edit self, ms: Size) -> ignorable Bool {
   }
 
   claim identical(@picture.hand(), old @picture.hand()) and @pestle.hands == old @pestle.hands
-  claim identical(@past, old @past) and identical(@undone, old @undone)
+  claim identical(@undone, old @undone)
+  claim if result and old @is_extra_due {
+    is_remembered(old self, self)
+  } else {
+    identical(@past, old @past)
+  }
 
   @idle_ms = if @pestle.sees_hand() or @pestle.is_due { 0 } else { @idle_ms + ms }
   if @is_resting() { @rally = 0 }
   if not @pestle.swing(ms) { return false }
   @rally += 1
-  @picture.thump(@rally)
+  if replace(edit @is_extra_due, false) {
+    @remember()
+    @picture.thump_again(@rally)
+  } else {
+    @picture.thump(@rally)
+  }
+
   true
 }
 
 pub fn Game.is_resting(self) -> Bool { @idle_ms >= rally_pause_ms }
 
-pub fn Game.can_undo(self) -> Bool { not @pestle.sees_hand() and not @past.is_empty() }
+// A hand that was interrupted may still be on the very spot.
+pub fn Game.can_ask(self) -> Bool {
+  @picture.turn is not none and not @pestle.sees_hand() and not @was_interrupted
+}
+
+pub fn Game.can_undo(self) -> Bool {
+  not @pestle.sees_hand() and (@is_extra_due or not @past.is_empty())
+}
 
 pub fn Game.can_redo(self) -> Bool { not @pestle.sees_hand() and not @undone.is_empty() }
 
@@ -156,13 +188,17 @@ pub fn Game.cleared_drawing(self) -> read Picture? {
   @past.last_where(picture => picture.tally.turns > 0)
 }
 
+// While an extra thump is on its way, the latest thing to take back is the asking.
 pub fn Game.undo(edit self) -> ignorable Bool {
-  claim result == (old @pestle.hands.is_empty() and old @past.size > 0)
-  claim if result { is_one_back(old self, self) } else { identical(self, old self) }
-  claim if result { not @pestle.is_due }
+  claim result == (old @pestle.hands.is_empty() and (old @is_extra_due or old @past.size > 0))
+  claim if result and not old @is_extra_due { is_one_back(old self, self) }
+  claim if old @is_extra_due { has_same_pictures(old self, self) }
+  claim if result { not @pestle.is_due } else { identical(self, old self) }
 
   if not @can_undo() { return false }
+  was_extra_due = @is_extra_due
   @stop_play()
+  if was_extra_due { return true }
   earlier = @past.pop() else panic("there's a picture to go back to")
   @undone.push(replace(edit @picture, earlier))
   true
@@ -217,8 +253,13 @@ fn Game.remember(edit self) {
   @undone.clear()
 }
 
-fn Game.stop_play(edit self) {
+fn Game.call_off(edit self) {
   @pestle.call_off()
+  @is_extra_due = false
+}
+
+fn Game.stop_play(edit self) {
+  @call_off()
   @rhythm = Rhythm()
   @rally = 0
 }
@@ -294,6 +335,7 @@ spec fn has_same_pictures(before: Game, after: Game) -> Bool {
 spec fn is_same_turn(before: Game, after: Game) -> Bool {
   after.folding_hand == before.folding_hand
     and after.pestle.is_due == before.pestle.is_due
+    and after.is_extra_due == before.is_extra_due
     and after.was_interrupted == before.was_interrupted
 }
 

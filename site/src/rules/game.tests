@@ -1,5 +1,6 @@
 import ./picture { Tally }
 import ./point { middle }
+import ./turn { Helping }
 
 const red = Dab { dye: :pepper }
 
@@ -97,13 +98,14 @@ type Input =
   | release_all
   | interrupt(Hand)
   | tick(u8)
+  | ask
   | undo
   | clear
 
 test "however three hands mix things up, none is thumped and each undo is exact" (
   inputs: List<Input>,
 ) {
-  var game = Game(), hands = Set<Int>(), snapshots = List<Picture>()
+  var game = Game(), hands = Set<Int>(), snapshots = List<Picture>(), is_asked = false
   for input in inputs {
     before = game.picture
     match input {
@@ -124,10 +126,18 @@ test "however three hands mix things up, none is thumped and each undo is exact"
         _ = hands.swap_remove(id)
         game.interrupt(id)
       }
-      :tick(ms) => if game.tick(Int(ms) * 10) { expect hands.is_empty() }
-      :undo => if game.undo() { expect snapshots.pop() == game.picture }
+      :tick(ms) => if game.tick(Int(ms) * 10) {
+        expect hands.is_empty()
+        if is_asked { snapshots.push(before) }
+      }
+      :ask => if game.ask() { is_asked = true }
+      :undo => if game.undo() {
+        expect game.picture == if is_asked { before } else { snapshots.pop() }
+      }
       :clear => if game.clear() { snapshots.push(before) }
     }
+
+    if not game.pestle.is_due { is_asked = false }
   }
 }
 
@@ -230,7 +240,7 @@ test "the pestle only hurries for a quick beat, and still pulls out for an early
   expect game.tick(1) == not is_early
 }
 
-type Upset = lost_beat | moved_off | undo | redo | fresh_mound | substitution
+type Upset = lost_beat | moved_off | one_more | undo | redo | fresh_mound | substitution
 
 test "a rose is ended by a lost beat, a move or a stop in play, whether or not a thump was missed" {
   (upset, ending) = (each(Upset.all), each(Ending.all))
@@ -240,6 +250,14 @@ test "a rose is ended by a lost beat, a move or a stop in play, whether or not a
   made_ms = if upset == :lost_beat { 1400 } else { 1200 }
   tap(edit game, made_ms, ending, at)
   match upset {
+    :one_more => {
+      game.tick(150)
+
+      // After an interruption Yaw won't come, so there's nothing to end the rose.
+      expect game.ask() == (ending != :interrupted)
+      if ending == :interrupted { return }
+      expect game.tick(143)
+    }
     :undo => expect game.undo()
     :redo => expect game.undo() and game.redo()
     :fresh_mound => expect game.clear() and game.undo()
@@ -250,4 +268,98 @@ test "a rose is ended by a lost beat, a move or a stop in play, whether or not a
   expect tap(edit game, made_ms + 300) == 44.0 and game.picture.tally.roses == 1
   for i in 2..5 { tap(edit game, made_ms + 300 * i) }
   expect game.picture.tally.roses == 2
+}
+
+fn one_more(edit game: Game) { expect game.ask() and game.tick(143) }
+
+test "one more is the thump that a tap of water gets where the turn left off, with its helping" {
+  (helping, length) = (each(Helping.all), each(0.0, 70.0, 300.0))
+  var game = Game()
+  game.press(1, middle, Dab { dye: :pepper, helping }, 0)
+  game.drag(1, Point(length, 3.0))
+  game.release(1)
+  game.tick(200)
+  var tapped = copy game
+  shapes = game.picture.tally
+  for thumps in 2..=4 {
+    one_more(edit game)
+    tapped.press(1, Point(length, 3.0), Dab { dye: none, helping }, thumps * 5000)
+    tapped.release(1)
+    tapped.tick(200)
+    expect game.picture.dough == tapped.picture.dough and game.rally == thumps
+    expect game.picture.tally == Tally { ..shapes, thumps, best_rally: thumps }
+  }
+}
+
+test "however often it's asked for, one more on a rose adds no colour, and undo goes back 100" {
+  var game = Game()
+  for i in 0..5 { tap(edit game, 400 * i) }
+  for _ in 0..103 {
+    area = game.picture.dough.area_of(:pepper)
+    one_more(edit game)
+    expect game.picture.dough.area_of(:pepper) <= area
+    expect game.picture.dough.dye_at(middle) is none
+  }
+
+  while game.undo() {}
+  expect game.picture.tally == Tally { turns: 5, thumps: 8, roses: 1, best_rally: 8 }
+
+  // The latest turn still stands, and the asking can be taken back with no past to go to.
+  expect game.ask() and game.undo() and not game.tick(1000)
+}
+
+test "one more takes a whole swing, even after a quick beat or with the pestle still low" {
+  var game = Game()
+  for i in 0..4 { tap(edit game, 200 * i) }
+  game.tick(each(0, 100, 1000))
+  expect game.ask() and not game.tick(142) and game.tick(1) and not game.tick(60_000)
+}
+
+test "asking while a thump is on its way adds nothing" {
+  var game = Game()
+  tap(edit game, 0, :late)
+  expect not game.ask() and game.tick(123)
+  expect game.ask() and not game.tick(40) and not game.ask() and game.tick(103)
+  expect not game.tick(60_000) and game.picture.tally.thumps == 2
+}
+
+test "Yaw can't be asked over a hand, or after an interruption until another turn has begun" {
+  var game = Game()
+  tap(edit game, 0)
+  game.press(1, middle, red, 5000)
+  expect not game.ask()
+  game.interrupt(1)
+  expect not game.ask() and not game.tick(60_000)
+  expect game.undo() and not game.ask()
+  tap(edit game, 9000)
+  one_more(edit game)
+}
+
+test "an extra thump that's called off leaves no step to undo or redo" {
+  var game = Game()
+  tap(edit game, 0)
+  ring = game.picture
+  expect game.ask() and not game.tick(142)
+  match each(0..4) {
+    0 => tap(edit game, 5000)
+    1 => expect game.clear()
+    2 => game.substitute(Picture {})
+    else => {}
+  }
+
+  expect game.undo() and not game.tick(1000) and game.picture == ring
+  expect game.undo() and game.picture == Picture {}
+  expect game.redo() and game.picture == ring
+  expect not game.redo() or game.picture != ring
+}
+
+test "a turn that missed its thump can be given one, which adds nothing to the playbook" {
+  var game = Game()
+  game.press(1, middle, red, 0)
+  game.drag(1, Point(100.0, 0.0))
+  game.release(1)
+  expect game.undo() and game.redo()
+  one_more(edit game)
+  expect game.picture.tally == Tally { turns: 1, thumps: 1, best_rally: 1 }
+  expect game.picture.dough.dye_at(Point(100.0, 0.0)) is none
 }

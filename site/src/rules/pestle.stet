@@ -66,6 +66,13 @@ pub fn Pestle.call(edit self, is_hurried: Bool = false) {
   @is_hurried = is_hurried
 }
 
+// A pestle that's still low from its last thump would otherwise land again without a swing.
+pub fn Pestle.call_from_top(edit self) {
+  @height = top
+  @dwell_left = 0
+  @call()
+}
+
 pub fn Pestle.call_off(edit self) { @is_due = false }
 
 // Lets time pass, and returns true if the pestle has just landed.

@@ -55,6 +55,11 @@ pub fn Picture.thump(edit self, rally: Int) {
   }
 }
 
+pub fn Picture.thump_again(edit self, rally: Int) {
+  @turn = @turn?.one_more()
+  @thump(rally)
+}
+
 fn Tally.add_thump(edit self, turn: Turn, rally: Int) {
   @thumps += 1
   @best_rally = max(@best_rally, rally)

@@ -34,6 +34,19 @@ test "a replay starts on the finished turn, takes back the thump, and walks the 
   expect hand_xs[0].is_near(96.0, 0.001) and hand_xs.last() == 0.0
 }
 
+test "the replay of an extra thump shows the pestle, and no hand" {
+  var turn = Turn(Dab { dye: :pepper }, middle).one_more()
+  turn.land()
+  var replay = replay_of(turn), lowest = top
+  while not replay.is_over() {
+    :pestle(height) = replay.player() else panic("no hand went in")
+    lowest = min(lowest, height)
+    replay.advance(10)
+  }
+
+  expect lowest == 0
+}
+
 test "even a scribble that was never thumped has a replay that ends soon" {
   var turn = Turn(Dab { dye: none }, middle)
   for i in 0..each(0, 12) { turn.drag(middle.around(400.0, 2.0 * F64(i))) }

@@ -49,6 +49,8 @@ pub type Turn {
   // How many turns in a row have been on the beat, counting this one.
   pub readonly beat: Size,
   last_spot: Spot?,
+  // An extra thump is kept as a turn in which only the pestle moves.
+  pub readonly is_extra: Bool = false,
 }
 
 pub fn Turn.new(dab: Dab, at: Point, beat: Size = 0, last_spot: Spot? = none) -> Turn {
@@ -59,6 +61,12 @@ pub fn Turn.new(dab: Dab, at: Point, beat: Size = 0, last_spot: Spot? = none) ->
   moves: List<Move> = if dab.dye is none { [] } else { [turn.patch(at, radius, dab.dye)] }
   turn.steps.push(Step { hand: at, moves })
   turn
+}
+
+// A tap of just water where this turn left off, without the hand.
+pub fn Turn.one_more(self) -> Turn {
+  dab = Dab { dye: none, helping: @dab.helping }
+  Turn { dab, steps: [], hand: @hand, folded_to: @hand, beat: 0, last_spot: none, is_extra: true }
 }
 
 pub fn Turn.drag(edit self, to: Point) {
