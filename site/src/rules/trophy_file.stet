@@ -28,7 +28,6 @@ pub table Refusal | reason: Str {
   too_large       | "It's too large to be a copy of a trophy."
   cut_short       | "It has been cut short."
   no_turns        | "It has no turns."
-  too_many_thumps | "It has more thumps than turns."
   odd_figures     | "No match could have its figures."
   too_many_points | "Its drawing has more than 45,000 points."
   tangled         | "Its drawing is too tangled to have been folded here."
@@ -44,11 +43,8 @@ pub fn written(trophy: Trophy) -> Text {
 }
 
 pub fn opened(file: [u8]) -> Trophy fails Refusal {
-  claim if succeeds {
-    1 <= result.drawing.tally.turns
-      and 0 <= result.drawing.tally.thumps <= result.drawing.tally.turns
-  }
-
+  claim if succeeds { result.drawing.tally.turns >= 1 }
+  claim if succeeds { 0 <= result.drawing.tally.thumps <= 1_000_000_000_000 }
   claim if succeeds { result.drawing.point_count() <= 45_000 }
 
   if file.is_empty() { fail :empty }
@@ -70,7 +66,6 @@ pub fn opened(file: [u8]) -> Trophy fails Refusal {
 fn check(drawing: Leftovers) fails Refusal {
   Tally { turns, thumps, petals, feathers, roses, best_rally } = drawing.tally
   if turns <= 0 { fail :no_turns }
-  if thumps > turns { fail :too_many_thumps }
   for figure in [turns, thumps, petals, feathers, roses, best_rally] {
     if not 0 <= figure <= largest_figure { fail :odd_figures }
   }

@@ -1,5 +1,6 @@
 import math { tau }
-import ./gestures { busy_picture }
+import ./game { Game }
+import ./gestures { busy_picture, play_all, sixteen_rings }
 import ./point { middle }
 import ./set_piece { SetPiece }
 
@@ -30,6 +31,14 @@ test "a copy opens as the trophy that it was, even near the limit on points" {
   }
 }
 
+test "a copy opens as the trophy that it was, however far Yaw is ahead" {
+  var game = Game()
+  play_all(edit game, sixteen_rings())
+  for _ in 0..200 { expect game.ask() and game.tick(143) }
+  trophy = trophy_of(Leftovers(game.picture))
+  expect trophy.drawing.tally.thumps == 216 and opened(written(trophy)) == trophy
+}
+
 test "a copy that's cut anywhere is refused as cut short" {
   file = written(trophy_of(opened(file_with(patches: [circle(5)])).drawing))
   for size in 1..file.size { expect opened(file.bytes[..size]) fails :cut_short }
@@ -50,7 +59,7 @@ expect opened(file_with().replace(`"A"`, json.encode("A".repeat(33)))) fails :no
 expect opened(file_with().replace(`"A"`, `"  "`)).name == "Your Turn, My Turn"
 expect opened(file_with(patches: [each("", "[0,1000001]", "[0,0.5]")])) fails :not_a_trophy
 expect opened(file_with(each("", `"turns":0`, `"turns":-1,"thumps":-1`))) fails :no_turns
-expect opened(file_with(`"turns":2,"thumps":3`)) fails :too_many_thumps
+expect opened(file_with(`"turns":2,"thumps":3`)).drawing.tally == Tally { turns: 2, thumps: 3 }
 expect opened(file_with(`"turns":2,"thumps":2`)).drawing.tally == Tally { turns: 2, thumps: 2 }
 expect opened(file_with(`"turns":9223372036854775807`)) fails :odd_figures
 
