@@ -36,7 +36,9 @@ view Page() {
   <main
     class="dark"
     on.keydown={
-      if @listener.press(event, commands.all()) is some(command) { commands.run(command) }
+      if @listener.press(event, commands.all()) is some(command) {
+        commands.run(command, event.repeat)
+      }
     }
   >
     <header class="masthead">

@@ -122,7 +122,7 @@ test "the page fits a phone, and a short laptop screen without scrolling" {
   expect tab.bounding_box(css("main")).height <= 641.0
 }
 
-test "a phone's first screen has the mortar, the commentary, every pot and Undo" {
+test "a phone's first screen has the mortar, the commentary, every pot, One more and Undo" {
   set_time_limit(120s)
   tab = open_match()
   (width, height) = each((390, 800), (360, 780), (412, 840))
@@ -130,7 +130,10 @@ test "a phone's first screen has the mortar, the commentary, every pot and Undo"
   tap(tab, 0.0, 0.0)
   var boxes = tab.bounding_boxes(css(".pots label"))
   expect boxes.size == 9
-  for part in [bowl(), css(".remark:last-child"), "Undo"] { boxes.push(tab.bounding_box(part)) }
+  for part in [bowl(), css(".remark:last-child"), "One more, Yaw", "Undo", "Redo"] {
+    boxes.push(tab.bounding_box(part))
+  }
+
   for i, box in boxes {
     expect 0.0 <= box.x < box.x + box.width <= F64(width)
     expect 0.0 <= box.y < box.y + box.height <= F64(height)

@@ -5,7 +5,7 @@ import ./play
 import ./rules/dye { Dye }
 
 pub type Popup = trophy | cabinet | keys
-pub type Order = undo | redo | skip_replay | choose(Dye?) | open(Popup)
+pub type Order = one_more | undo | redo | skip_replay | choose(Dye?) | open(Popup)
 
 pub var open_dialog: Popup? = none
 
@@ -14,6 +14,7 @@ pub var notice = ""
 
 pub fn all() -> List<Command<Order>> {
   var commands: List<Command<Order>> = [
+    Command { id: Order.one_more, label: "One more, Yaw", keys: "y" },
     Command { id: Order.undo, label: "Undo", keys: "mod+z" },
     Command { id: Order.redo, label: "Redo", keys: "mod+shift+z" },
     Command { id: Order.skip_replay, label: "Skip the replay", keys: "escape" },
@@ -29,8 +30,10 @@ pub fn all() -> List<Command<Order>> {
   commands
 }
 
-pub fn run(order: Order) {
+pub fn run(order: Order, is_repeat: Bool) {
   match order {
+    // A dialog only keeps a key to itself while it has the focus.
+    :one_more => if not is_repeat and @open_dialog is none { play.ask() }
     :undo => play.undo()
     :redo => play.redo()
     :skip_replay => play.skip_replay()

@@ -1,4 +1,4 @@
-import test_tabs { role, wait }
+import test_tabs { css, role, wait }
 import ./driver { color, fufu, hold, open_match, sobolo, tap }
 
 with test_tabs
@@ -37,4 +37,5 @@ test "the keys are listed" {
   tab = open_match()
   tab.click("Keys")
   expect tab.has_text(role(:dialog), "Skip the replay")
+  expect tab.texts(css("dialog dt"))[0] == "One more, Yaw" and tab.texts(css("dialog dd"))[0] == "Y"
 }

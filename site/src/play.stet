@@ -107,9 +107,15 @@ pub fn choose_dye(dye: Dye?) { @dab.dye = dye }
 
 pub fn choose_helping(helping: Helping) { @dab.helping = helping }
 
+pub fn ask() {
+  if @game.ask() { skip_replay() }
+}
+
 pub fn undo() {
-  undone = @game.picture
-  if not @game.undo() { return }
+  (undone, was_extra_due) = (@game.picture, @game.is_extra_due)
+
+  // An extra thump that hadn't landed leaves nothing to replay.
+  if not @game.undo() or was_extra_due { return }
   show_new_play()
   turn = undone.turn else return
   @replay = Replay(@game.picture.dough, turn, undone.dough)

@@ -72,15 +72,24 @@ label { cursor: pointer; color: var(--faded) }
 }
 
 .whole, .always-whole { grid-column: span 2 }
+.first-row { display: contents }
 
 /* Buttons are off whenever a hand is in the bowl. The delay keeps them from blinking at each tuck. */
 button:disabled { transition: opacity 0.3s 0.6s }
+
+/* Beside the picture, the buttons give up some height so that a short window needs no scrolling. */
+@media (width > 62rem) {
+  .buttons { flex: auto; gap: 0.3rem; max-height: 17.1rem }
+  .buttons button { min-height: 2.2rem; padding-block: 0 }
+}
 
 @media (max-width: 62rem) {
   .kit { gap: 0.7rem }
   .pots { grid-template-columns: repeat(auto-fit, minmax(4rem, 1fr)) }
   .pots input { width: 2.6rem; height: 2.6rem }
   .whole { grid-column: auto }
+  .first-row { grid-column: span 2; display: flex; gap: inherit }
+  .first-row button { flex: auto; padding-inline: 0.3rem }
 }
 
 /* A phone's first screen has room for Undo, or for these headings. They're still read aloud. */

@@ -30,12 +30,23 @@ pub view Kit() {
       }
     </fieldset>
     <div class="buttons">
-      <button disabled={not play.game.can_undo()} on.click={play.undo()}>
-        <Icon name={icons.rewind}/>"Undo"
-      </button>
-      <button disabled={not play.game.can_redo()} on.click={play.redo()}>
-        <Icon name={icons.fast_forward}/>"Redo"
-      </button>
+      <div class="first-row">
+        <button
+          class="whole"
+          disabled={not play.game.can_ask()}
+          on.click={play.ask()}
+          // A held Enter would otherwise click again and again.
+          on.keydown={if event.key == "Enter" and event.repeat { event.prevent_default() }}
+        >
+          <Icon name={icons.arrow_down_to_dot}/>"One more, Yaw"
+        </button>
+        <button disabled={not play.game.can_undo()} on.click={play.undo()}>
+          <Icon name={icons.rewind}/>"Undo"
+        </button>
+        <button disabled={not play.game.can_redo()} on.click={play.redo()}>
+          <Icon name={icons.fast_forward}/>"Redo"
+        </button>
+      </div>
       <button class="whole" disabled={not play.game.can_clear()} on.click={play.clear()}>
         <Icon name={icons.cooking_pot}/>"Fresh mound"
       </button>
