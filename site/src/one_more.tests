@@ -196,3 +196,20 @@ test "on a phone, a fresh mound has no latest turn, and Undo brings it back" {
   ask(tab)
   expect is_widened(tab, 0.0, 0.0) and score(tab) == "1 – 2"
 }
+
+test "Efua and Kojo break off for one more, and have three exchanges about it" {
+  set_time_limit(120s)
+  tab = open_match()
+  tab.set_frame_rate(5)
+  tap(tab, 0.0, 0.0)
+  for opener in [
+    "The call goes up for one more",
+    "a thump with no turn",
+    "A little wider, please",
+  ] {
+    press_y(tab)
+    expect tab.has_text(css(".remark:last-child"), opener)
+    expect tab.texts(css(".caption span")) == ["You only had to ask"]
+    wait(5s)
+  }
+}

@@ -14,6 +14,7 @@ pub table Moment | is_big: Bool | headline: Str         | detail: Str {
   rose           | true         | "In rhythm"           | "Keep the beat, and the rose grows"
   growing        | false        | "Rose"                | "Two more petals with every beat"
   full_bloom     | true         | "Full bloom"          | "Five beats as one"
+  one_more       | true         | "One more"            | "You only had to ask"
   linger         | true         | "No hurry"            | "The pestle will wait"
   long_linger    | true         | "Still waiting"       | "And happy to"
   vigil          | true         | "Extra time"          | "As much as you need"
@@ -37,6 +38,7 @@ pub fn of_thump(game: Game) -> Moment {
   if game.picture.tally.thumps == 1 { return :first_thump }
   if turn.rose_age() == full_bloom_age { return :full_bloom }
   if game.rally % 10 == 0 { return :long_rally }
+  if turn.is_extra { return :one_more }
   match turn.shape() {
     :rose => if turn.rose_age() == 1 { :rose } else { :growing }
     :ring => if turn.hand.distance(middle) > 450.0 { :edge } else { :ring }

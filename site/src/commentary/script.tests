@@ -11,3 +11,5 @@ test "there are three exchanges for a trophy going in, and three for one coming 
   moment = each(Moment.trophy_in, Moment.trophy_on)
   expect exchanges.count(exchange => exchange.moment == moment) >= 3
 }
+
+expect exchanges.count(exchange => exchange.moment == :one_more) == 3

@@ -95,6 +95,16 @@ Efua*: Thirty years in this booth, and I was never ready for that.
 Efua: It's wide open, and the whole ground is on its feet!
 Kojo*: Neither of them could have made it alone. Excuse me a moment.
 
+# one_more
+Efua: The call goes up for one more, and down he comes on the very same spot!
+Kojo*: He never even asked what it was for, Efua.
+
+Kojo: That's a thump with no turn. Is he allowed to pull ahead like that?
+Efua*: He isn't counting, Kojo. He was asked nicely.
+
+Efua: A little wider, please, says the hand. And a little wider it is.
+Kojo: Twenty years I've been asking my tailor for that.
+
 # linger
 Efua: The hand is taking its time, and the pestle stays up.
 Kojo*: That's solid hardwood he's holding. Not one word of complaint.
