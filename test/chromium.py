@@ -4,12 +4,15 @@ import functools
 import http.server
 import itertools
 import json
+import math
 import os
 import subprocess
 import sys
 import tempfile
 import threading
 import time
+
+DYES = "sobolo pepper palm_oil turmeric kontomire pea_flower purple_yam shito".split()
 
 
 class Chromium:
@@ -61,6 +64,10 @@ class Chromium:
     def click(self, label):
         self.evaluate(f"{button(label)}.click()")
 
+    def keep(self, drawing):
+        """Stores a drawing for the next visit to find."""
+        self.evaluate(f"localStorage['stet-account/:unsent/leftovers'] = '{json.dumps(drawing)}'")
+
     def trophies(self):
         return self.evaluate('[...document.querySelectorAll(".plaque h3")].map(h => h.textContent)')
 
@@ -72,6 +79,18 @@ class Chromium:
 def button(label):
     """JavaScript for the first button with this label."""
     return f'[...document.querySelectorAll("button")].find(b => b.textContent === "{label}")'
+
+
+def wavy_bands(number):
+    """Fifty-five wavy bands, with 44,000 points in all."""
+    def edge(radius, way):
+        angles = [way * math.tau * i / 400 for i in range(400)]
+        reaches = [radius * (1 + 0.08 * math.sin((number + 3) * angle)) for angle in angles]
+        return [[round(r * math.cos(a)), round(r * math.sin(a))] for r, a in zip(reaches, angles)]
+
+    patches = [{"dye": DYES[band % 8], "points": edge(2000 + 750 * band + width, way)}
+               for band in range(55) for width, way in [(500, 1), (0, -1)]]
+    return {"patches": patches, "tally": {"turns": 90, "thumps": 90}}
 
 
 def wait_until(what, condition):

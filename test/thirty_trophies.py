@@ -1,13 +1,11 @@
 #!/usr/bin/env python3
 """Case 8: thirty drawings near the limit on points, on a phone, in real time."""
 import json
-import math
 import sys
 import time
 
-from chromium import button, open_match, wait_until
+from chromium import button, open_match, wait_until, wavy_bands
 
-DYES = "sobolo pepper palm_oil turmeric kontomire pea_flower purple_yam shito".split()
 DOUGH = 'document.querySelector("#dough").toDataURL()'
 NEXT_FRAME = "new Promise(requestAnimationFrame)"
 
@@ -29,18 +27,6 @@ TIME_CABINET = f"""(async () => {{
   do await {NEXT_FRAME}; while (![...cups()].every(cup => painted.has(cup)));
   return [listed - start, performance.now() - listed];
 }})()"""
-
-
-def drawing(number):
-    """Fifty-five wavy bands, with 44,000 points in all."""
-    def edge(radius, way):
-        angles = [way * math.tau * i / 400 for i in range(400)]
-        reaches = [radius * (1 + 0.08 * math.sin((number + 3) * angle)) for angle in angles]
-        return [[round(r * math.cos(a)), round(r * math.sin(a))] for r, a in zip(reaches, angles)]
-
-    patches = [{"dye": DYES[band % 8], "points": edge(2000 + 750 * band + width, way)}
-               for band in range(55) for width, way in [(500, 1), (0, -1)]]
-    return {"patches": patches, "tally": {"turns": 90, "thumps": 90}}
 
 
 def visit(page):
@@ -67,7 +53,7 @@ with open_match() as page:
     page.call("Page.addScriptToEvaluateOnNewDocument", source=NOTE_WHEN_READY)
     page.call("Emulation.setDeviceMetricsOverride", width=390, height=800, deviceScaleFactor=1,
               mobile=True)
-    page.evaluate(f"localStorage['stet-account/:unsent/leftovers'] = '{json.dumps(drawing(0))}'")
+    page.keep(wavy_bands(0))
     ready_with_none = visit(page)
     oldest = page.evaluate(DOUGH)
     page.press("t")
@@ -76,7 +62,7 @@ with open_match() as page:
     page.click("Play on")
     page.click("Cabinet")
     for number in range(1, 30):
-        open_file(page, f"No. {number}", drawing(number))
+        open_file(page, f"No. {number}", wavy_bands(number))
     page.click("Bring it on")
     wait_until("the latest comes on", lambda: page.evaluate(DOUGH) != oldest)
 

@@ -352,6 +352,31 @@ test "case 7: a copy is carried to another browser, with its own name, date and 
   expect other.is_visible("1 rose") and survey(other) == rose
 }
 
+test "a drawing with Yaw ahead is carried to another browser, and comes on with no latest turn" {
+  set_time_limit(120s)
+  tab = open_match()
+  tap(tab, 0.0, 0.0)
+  tab.press("y")
+  wait(600ms)
+  _ = put_in(tab, "Wide")
+  tab.click("Cabinet")
+  file = copy_of(tab, 1)
+  tab.close()
+
+  other = open_tab("/", browser: "other")
+  other.set_frame_rate(20)
+  tap(other, 250.0, 0.0)
+  other.click("Cabinet")
+  expect choose(other, "wide", file) == "“Wide” is in the cabinet. Ayekoo!"
+  expect lists(other, ["Wide 1 – 2"])
+  bring_on_from(other, 1)
+  other.press("y")
+  wait(600ms)
+  expect score(other) == "1 – 2" and other.is_disabled("One more, Yaw")
+  other.click("Undo")
+  expect score(other) == "1 – 1" and other.is_enabled("One more, Yaw")
+}
+
 test "the oddest file that's let in is the latest arrival, and can be played on" {
   set_time_limit(120s)
   tab = open_match()

@@ -1,6 +1,8 @@
 // Asking Yaw for one more, from the page.
 import test_tabs { BrowserTab, css, wait }
-import ./driver { beat, color, fold, fufu, hold, open_match, point, score, sobolo, survey, tap }
+import ./driver {
+  beat, bowl, color, fold, fufu, open_match, pixels, point, score, sobolo, survey, tap,
+}
 import ./rules/point as place { Point }
 import ./rules/samples { spots_within }
 
@@ -212,4 +214,59 @@ test "Efua and Kojo break off for one more, and have three exchanges about it" {
     expect tab.texts(css(".caption span")) == ["You only had to ask"]
     wait(5s)
   }
+}
+
+test "Y does nothing over a hand, or after a touch is interrupted until the next turn" {
+  set_time_limit(120s)
+  tab = open_match()
+  tap(tab, -250.0, 0.0)
+  tab.finger_down(bowl(), pixels(tab, 0.0), pixels(tab, 0.0))
+  press_y(tab)
+  expect tab.is_disabled(button) and score(tab) == "2 – 1"
+  tab.cancel_touch()
+  press_y(tab)
+  expect tab.is_disabled(button) and score(tab) == "2 – 1" and color(tab, 0.0, 0.0) == sobolo
+  tap(tab, 250.0, 0.0)
+  press_y(tab)
+  expect is_widened(tab, 250.0, 0.0) and score(tab) == "3 – 3"
+}
+
+test "Yaw pulls out of an extra swing for a hand or an Undo, and that leaves no step" {
+  set_time_limit(120s)
+  tab = open_match()
+  tap(tab, 0.0, 0.0)
+  tab.press("y")
+  expect tab.is_visible("My turn")
+  tab.press("ctrl+z")
+  wait(600ms)
+  expect score(tab) == "1 – 1" and tab.is_visible("Live") and tab.is_disabled("Redo")
+  tab.press("y")
+  tap(tab, 250.0, 0.0)
+  expect score(tab) == "2 – 2" and not is_widened(tab, 0.0, 0.0)
+  for _ in 0..2 { tab.click("Undo") }
+  expect score(tab) == "0 – 0"
+}
+
+test "Y does nothing while any dialog is open" {
+  set_time_limit(120s)
+  tab = open_match()
+  tap(tab, 0.0, 0.0)
+  for name in ["Trophy shot", "Cabinet", "Keys"] {
+    tab.click(name)
+    press_y(tab)
+    tab.press("escape")
+  }
+
+  expect score(tab) == "1 – 1"
+  press_y(tab)
+  expect score(tab) == "1 – 2"
+}
+
+test "holding Enter on the button asks once, and it keeps the focus to be pressed again" {
+  set_time_limit(120s)
+  tab = open_match()
+  tap(tab, 0.0, 0.0)
+  tab.focus(button)
+  hold_key(tab, "enter")
+  expect score(tab) == "1 – 2" and tab.is_focused(button)
 }
