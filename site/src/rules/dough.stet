@@ -23,6 +23,14 @@ pub fn Dough.area_of(self, dye: Dye) -> F64 {
 }
 
 pub fn Dough.after(self, move: Move) -> Dough {
+  // Opening plain fufu never brings in a colour that the mound didn't have.
+  claim result.layers.size == @layers.size
+  claim if move is :spread(patch) and patch.dye is none {
+    every i, layer in @layers {
+      if layer.outlines.is_empty() { result.layers[i].outlines.is_empty() }
+    }
+  }
+
   Dough { layers: @layers.map(layer => layer.after(move)) }
 }
 

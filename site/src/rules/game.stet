@@ -1,7 +1,7 @@
 // The whole match: whose turn it is, the picture, and the pictures that came before it.
 import ./dye { Dye }
 import ./pestle { Pestle }
-import ./picture { Picture, Tally }
+import ./picture { Picture, Tally, after_step }
 import ./point { Point, mound_radius }
 import ./rhythm { Rhythm }
 import ./turn { Dab, Turn }
@@ -65,7 +65,8 @@ pub fn Game.press(edit self, id: Int, at: Point, dab: Dab, made_ms: Size) -> ign
   if @folding_hand is some(other) and other != id { return false }
 
   // The pestle follows the hand, so it gives up any thump that it owed the last turn.
-  @call_off()
+  @pestle.call_off()
+  @is_extra_due = false
   @rhythm.hear(made_ms)
   @remember()
   @picture.begin(Turn(dab, on_dough(at), @rhythm.beat, @picture.last_spot()))
@@ -111,13 +112,19 @@ pub fn Game.interrupt(edit self, id: Int) {
   claim @pestle.height == old @pestle.height and has_same_pictures(old self, self)
 
   if not @pestle.hands.has(id) { return }
-  @call_off()
+  @pestle.call_off()
   @was_interrupted = true
   @remove_hand(id)
 }
 
 // Asks for an extra thump where the latest turn left off. Returns true if that calls for one.
 pub fn Game.ask(edit self) -> ignorable Bool {
+  spec is_clear = old @pestle.hands.is_empty() and not old @was_interrupted
+  claim result == (is_clear and old @picture.turn is not none and not old @pestle.is_due)
+  claim if result { @is_extra_due and @undone.is_empty() } else { identical(self, old self) }
+  claim identical(@picture, old @picture) and identical(@past, old @past)
+  claim @rally == old @rally and @was_interrupted == old @was_interrupted
+
   if not @can_ask() or @pestle.is_due { return false }
   @undone.clear()
   @rhythm = Rhythm()
@@ -148,7 +155,7 @@ pub fn Game.tick(edit self, ms: Size) -> ignorable Bool {
   claim identical(@picture.hand(), old @picture.hand()) and @pestle.hands == old @pestle.hands
   claim identical(@undone, old @undone)
   claim if result and old @is_extra_due {
-    is_remembered(old self, self)
+    is_remembered(old self, self) and is_one_more(old self, self)
   } else {
     identical(@past, old @past)
   }
@@ -253,13 +260,9 @@ fn Game.remember(edit self) {
   @undone.clear()
 }
 
-fn Game.call_off(edit self) {
+fn Game.stop_play(edit self) {
   @pestle.call_off()
   @is_extra_due = false
-}
-
-fn Game.stop_play(edit self) {
-  @call_off()
   @rhythm = Rhythm()
   @rally = 0
 }
@@ -300,9 +303,14 @@ pub type Event =
   | release(id: Int)
   | interrupt(id: Int)
   | tick(ms: Size)
+  | ask
+  | undo
+  | redo
+  | clear
+  | substitute(Picture)
 
-// Once any hand has been interrupted, nothing that the hands do brings the pestle down, short of
-// starting another turn. Only the prover uses this.
+// Once any hand has been interrupted, nothing brings the pestle down, short of starting another
+// turn. Only the prover uses this.
 pub fn dips_after_interruption(start: Game, hand: Int, events: [Event]) -> Bool {
   claim if start.pestle.hands.has(hand) { not result }
 
@@ -318,12 +326,91 @@ pub fn dips_after_interruption(start: Game, hand: Int, events: [Event]) -> Bool 
       :release(id) => game.release(id)
       :interrupt(id) => game.interrupt(id)
       :tick(ms) => if game.tick(ms) { return true }
+      :ask => game.ask()
+      :undo => game.undo()
+      :redo => game.redo()
+      :clear => game.clear()
+      :substitute(picture) => game.substitute(picture)
     }
 
     if game.pestle.height < height { return true }
   }
 
   false
+}
+
+// From any point in a match, and whatever follows, Yaw thumps no more often than he's asked to or
+// given a turn to answer. Only the prover uses this.
+pub fn thumps_in(start: Game, events: [Event]) -> Int {
+  claim result <= events.count(is_request) + owed(start)
+
+  var game = start, thumps = 0
+  for done, event in events {
+    invariant thumps + owed(game) <= events[..done].count(is_request) + owed(start)
+
+    match event {
+      :press(id, at, dab, made_ms) => game.press(id, at, dab, made_ms)
+      :drag(id, to) => game.drag(id, to)
+      :release(id) => game.release(id)
+      :interrupt(id) => game.interrupt(id)
+      :tick(ms) => if game.tick(ms) { thumps += 1 }
+      :ask => game.ask()
+      :undo => game.undo()
+      :redo => game.redo()
+      :clear => game.clear()
+      :substitute(picture) => game.substitute(picture)
+    }
+  }
+
+  thumps
+}
+
+spec fn is_request(event: Event) -> Bool { event is :ask | :press(_, _, _, _) }
+
+spec fn owed(game: Game) -> Int {
+  if game.pestle.is_due or game.folding_hand is not none { 1 } else { 0 }
+}
+
+// From any point in a match, one undo takes back an extra thump, bit for bit, whether or not it has
+// landed. Only the prover uses this.
+pub fn extra_undone(start: Game, pauses: [Size]) -> Picture {
+  claim identical(result, start.picture)
+
+  var game = start
+  if not game.ask() { return game.picture }
+  for ms in pauses {
+    invariant game.pestle.hands.is_empty()
+    invariant if game.is_extra_due {
+      identical(game.picture, start.picture) and identical(game.past, start.past)
+    } else {
+      not game.pestle.is_due and is_remembered(start, game)
+    }
+
+    game.tick(ms)
+  }
+
+  game.undo()
+  game.picture
+}
+
+// All that happens to the dough is that plain fufu opens at the very spot that the latest turn
+// left, as wide as that turn's helping makes it. The only figures to change are Yaw's and the
+// rally's.
+spec fn is_one_more(before: Game, after: Game) -> Bool {
+  latest = before.picture.turn else return false
+  extra = after.picture.turn else return false
+  [thump] = extra.steps else return false
+  [:spread(patch)] = thump.moves else return false
+  (tally, now) = (before.picture.tally, after.picture.tally)
+  patch.dye is none
+    and identical(patch.at, latest.hand)
+    and identical(patch.radius, 25.0 * latest.dab.helping.scale)
+    and identical(after.picture.dough, after_step(before.picture.dough, thump))
+    and extra.dab.helping == latest.dab.helping
+    and after.rally == before.rally + 1
+    and now.thumps == tally.thumps + 1
+    and now.best_rally == max(tally.best_rally, after.rally)
+    and now == Tally { ..tally, thumps: now.thumps, best_rally: now.best_rally }
 }
 
 spec fn has_same_pictures(before: Game, after: Game) -> Bool {
