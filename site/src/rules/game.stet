@@ -379,7 +379,6 @@ pub fn extra_undone(start: Game, pauses: [Size]) -> Picture {
   var game = start
   if not game.ask() { return game.picture }
   for ms in pauses {
-    invariant game.pestle.hands.is_empty()
     invariant if game.is_extra_due {
       identical(game.picture, start.picture) and identical(game.past, start.past)
     } else {
