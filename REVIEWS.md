@@ -59,3 +59,64 @@ Through tests that I didn't commit, 1,920 extra thumps on mixed drawings each le
 Four slips that I planted in a scratch copy left all 118 claims proved: storing a drawing without
 its Sobolo, storing only a trophy's first 200 bytes, ignoring the chosen helping, and greying One
 more, Yaw after an Undo. I've corrected README.md to say that those jobs aren't proved.
+
+## 2027-01-08, a second look (d617ded)
+
+The code is the same as in the review above, whose findings are still open. I looked where it
+didn't, and found two more bugs.
+
+### Bug 1: a brisk curve on a busy mound is folded as straight lines, where the hand never went
+
+1. On a first visit, with a spoon, make six straight feathers across the mound and six down it, each
+   about 70% of its width. That's 12 – 12, and about 38,000 points.
+2. Choose Shito, and sweep one circle round the middle in one second, two thirds of the mound wide.
+
+**Right answer:** a round feather along the hand's path, as the same sweep gives on a fresh mound.
+You "drag to fold the dough over", so the fold belongs where you dragged. It could fairly come late.
+
+**What it did:** it folded a triangle or a four-sided figure, with sharp corners, and cut through
+the work inside the circle. That happened in all seven runs, four by mouse at 1280 by 800 and three
+by touch at 390 by 800. The fold strayed from the hand by 16% to 31% of the mound's width, against
+0.4% on a fresh mound, and once went straight through the middle. The browser had reported about
+120 places, all on the circle. The page gives no warning, and saves the result. Undo takes it back.
+
+The speed at which this starts depends on the machine. Here, a circle of 1.5 seconds was nearly
+round, and one of two seconds was round. With the processor slowed four times, a circle of two
+seconds became a narrow V, and one of three seconds became a triangle.
+
+### Bug 2: a double click on Bring it on puts a stray ring on the drawing
+
+1. At 1280 by 800, make a ring and put it in the cabinet as "A". Make another, and put that in as "B".
+2. Open the cabinet, and double-click A's Bring it on, with 120 ms between the clicks.
+
+**Right answer:** A comes on as it was kept, with one ring at 1 – 1, as it does for one click. Both
+clicks were meant for the button. A double click on Remove doesn't answer the question that opens
+under it.
+
+**What it did:** A came on with a second ring where the button had been, at 2 – 2, and was still so
+after a reload. The trophy itself is unharmed, and Undo takes the ring off until you reload.
+
+### For the owner to decide
+
+- **A name can have 32 letters, but only 16 emoji.** README.md says "up to 32 characters". The field
+  stops taking them, so you can see what you'll get.
+- **Y does nothing on a Russian keyboard layout,** though Ctrl+Z works there. The button is the way
+  round it.
+
+### What else I tried
+
+The built page, whose JavaScript is the same as the release's, in Chromium with no GPU and not on a
+real phone. All of this kept to the rules.
+
+- Saving the PNG straight after typing its name, on a busy drawing and a slowed processor. Names
+  with slashes, markup, accents and Hebrew. Dates in four time zones, from UTC−11 to UTC+14.
+- Long stirs with colour and with water, and 200 taps of roses on one spot. Copies of those drawings
+  were let back in. Five taps a second on a busy drawing were thumped 18 times in 20.
+- Letting go outside the bowl, a second mouse button, a pen, and resizing with a hand in. Sixty
+  random bursts of play, after each of which the saved score matched, and Undo and Redo were exact.
+- Storage that was refused, full or cleared while the page was open. Twelve quick reloads, some with
+  the clock put back, and going Back to a drawing that another tab had changed.
+- A cabinet of 300 small trophies, which opened in order in 0.4 seconds. Files with a byte order
+  mark, in UTF-16, and a PNG opened as a copy.
+- The page and its dialogs at five sizes, from 320 by 568 to 1280 by 720, and shortcuts with the
+  focus on a pot or in the cabinet.
