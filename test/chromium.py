@@ -13,6 +13,7 @@ import threading
 import time
 
 DYES = "sobolo pepper palm_oil turmeric kontomire pea_flower purple_yam shito".split()
+SAVED = "stet-account/:unsent/leftovers"
 
 
 class Chromium:
@@ -33,10 +34,15 @@ class Chromium:
         tab = self.call("Target.createTarget", url=url, newWindow=True)
         self.session = self.call("Target.attachToTarget", flatten=True, **tab)
 
-    def call(self, method, **params):
+    def send(self, method, **params):
+        """Doesn't wait for the page, any more than a person's hand does."""
         request = {"id": next(self.ids), "method": method, "params": params, **self.session}
         self.process.stdin.write(json.dumps(request).encode() + b"\0")
         self.process.stdin.flush()
+        return request
+
+    def call(self, method, **params):
+        request = self.send(method, **params)
         while True:
             while b"\0" not in self.unread:
                 self.unread += self.process.stdout.read1(1 << 20) or sys.exit("Chromium has gone")
@@ -66,7 +72,13 @@ class Chromium:
 
     def keep(self, drawing):
         """Stores a drawing for the next visit to find."""
-        self.evaluate(f"localStorage['stet-account/:unsent/leftovers'] = '{json.dumps(drawing)}'")
+        self.evaluate(f"localStorage['{SAVED}'] = '{json.dumps(drawing)}'")
+
+    def kept(self):
+        return json.loads(self.evaluate(f"localStorage['{SAVED}'] ?? 'null'"))
+
+    def score(self):
+        return self.evaluate('document.querySelector(".score b")?.textContent')
 
     def trophies(self):
         return self.evaluate('[...document.querySelectorAll(".plaque h3")].map(h => h.textContent)')
