@@ -43,3 +43,8 @@ with open_match() as page:
             stall(page, 400)
             briskly(page, events[heard:])
             assert drawing(page) == at_leisure, f"a {hand.__name__} lost its way along {path}"
+
+    # Over plain http a browser doesn't say which moves it has merged, and a fold still works.
+    page.evaluate("delete PointerEvent.prototype.getCoalescedEvents")
+    patiently(page, events)
+    assert drawing(page) == at_leisure

@@ -1,3 +1,4 @@
+import browser
 import ../hands
 import ../rules/point { Point }
 import ./camera { span }
@@ -18,7 +19,9 @@ pub view Stage() {
         hands.pointer_down(event.id, spot_of(event), event.time_stamp)
       }
     }
-    on.pointermove={hands.pointer_move(event.id, spot_of(event), event.time_stamp)}
+    on.pointermove={
+      for move in moves_in(event) { hands.pointer_move(move.id, spot_of(move), move.time_stamp) }
+    }
     on.pointerup={hands.pointer_up(event.id)}
     on.pointercancel={hands.pointer_lost(event.id)}
     on.lostpointercapture={hands.pointer_lost(event.id)}
@@ -37,4 +40,19 @@ pub view Stage() {
 
 fn spot_of(event: PointerEvent) -> Point {
   Point((event.x / event.width - 0.5) * span, (event.y / event.height - 0.5) * span)
+}
+
+// A busy page gets one event for all the moves that a hand has made since the last. An older
+// browser, or one that's on plain http, won't say what they were.
+fn moves_in(event: PointerEvent) -> List<PointerEvent> {
+  merged = browser.event_of(event.handle)?.as<browser.PointerEvent>() else return [event]
+  if not merged.supports("getCoalescedEvents") { return [event] }
+  moves = merged.get_coalesced_events().map(move => PointerEvent {
+    ..event,
+    x: event.x + (move.client_x - event.client_x),
+    y: event.y + (move.client_y - event.client_y),
+    time_stamp: move.time_stamp,
+  })
+
+  if moves.is_empty() { [event] } else { moves }
 }
