@@ -1,9 +1,16 @@
 #!/usr/bin/env python3
-"""Whatever a hand does, it makes the same drawing on a page that's too busy to hear it at once."""
+"""A page that's too busy to hear a hand at once still follows it, and doesn't thump it."""
 import random
+import time
 
 from chromium import open_match, wait_until
 from strokes import briskly, finger, mouse, on_screen, patiently, settled_dough
+
+# This stands in for a long fold on a slow machine, at the next event of each kind.
+SLOW_FOLD = """for (const [kind, ms] of [["pointermove", 300], ["pointerup", 700]]) {
+  addEventListener(kind, () => { for (const end = Date.now() + ms; Date.now() < end;); },
+                   { once: true, capture: true });
+}"""
 
 
 def scribble(start):
@@ -43,6 +50,21 @@ with open_match() as page:
             stall(page, 400)
             briskly(page, events[heard:])
             assert drawing(page) == at_leisure, f"a {hand.__name__} lost its way along {path}"
+
+    # The hand goes back in while the page is still catching up with its last turn.
+    for hand in [mouse, finger]:
+        for _ in range(3):
+            turn = hand(on_screen(page, [(0, 0), (100, 0)]))
+            patiently(page, turn[:1])
+            page.evaluate(SLOW_FOLD)
+            briskly(page, turn[1:])
+            time.sleep(random.uniform(0.1, 0.8))
+            patiently(page, turn[:1])
+            settled_dough(page)
+            assert page.score() == "2 – 0", f"the pestle came down over a {hand.__name__}"
+            patiently(page, turn[2:])
+            wait_until("the pestle lands", lambda: page.score() == "2 – 1")
+            page.click("Fresh mound")
 
     # Over plain http a browser doesn't say which moves it has merged, and a fold still works.
     page.evaluate("delete PointerEvent.prototype.getCoalescedEvents")
