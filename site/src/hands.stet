@@ -28,9 +28,9 @@ pub fn pointer_move(id: Int, to: Point, time_stamp: F64) {
   play.drag(id, to)
 }
 
-pub fn pointer_up(id: Int) {
+pub fn pointer_up(id: Int, time_stamp: F64) {
   _ = @outside.swap_remove(id)
-  play.release(id)
+  play.release(id, time_stamp)
 }
 
 pub fn pointer_lost(id: Int) {
@@ -56,9 +56,9 @@ pub fn key_down(event: KeyEvent) {
   event.prevent_default()
 }
 
-pub fn key_up(key: Str) {
-  _ = @held_arrows.swap_remove(key)
-  if key == " " { play.release(keyboard_hand) }
+pub fn key_up(event: KeyEvent) {
+  _ = @held_arrows.swap_remove(event.key)
+  if event.key == " " { play.release(keyboard_hand, event.time_stamp) }
 }
 
 // A key that's let go after the focus has moved is never reported.

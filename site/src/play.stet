@@ -32,6 +32,11 @@ var swell: Swell? = none
 // This goes up whenever the dough needs painting again.
 pub var revision = 0
 
+// A page that hears of a release a whole swing late may not have heard of the next press. So Yaw
+// sits out the frame that paints the fold, and the next, which brings the time that all this took.
+const late_release_ms = 150.0
+var frames_to_catch_up = 0
+
 pub live has_drawing = @game.picture.tally.turns > 0
 
 // A tab only saves what has been played in it since it last saved, so one that's merely looked at
@@ -99,7 +104,10 @@ pub fn drag(id: Int, to: Point) {
   if @game.picture.turn?.steps.size != steps { show_new_play() }
 }
 
-pub fn release(id: Int) { @game.release(id) }
+pub fn release(id: Int, time_stamp: F64) {
+  @game.release(id)
+  if window.performance.now() - time_stamp > late_release_ms { @frames_to_catch_up = 2 }
+}
 
 pub fn interrupt(id: Int) { @game.interrupt(id) }
 
@@ -157,7 +165,12 @@ pub fn advance(ms: Size) {
   advance_swell(ms)
   advance_replay(ms)
   before = @game.picture.dough
-  if @game.tick(ms) { show_thump(before) }
+  if @frames_to_catch_up > 0 {
+    @frames_to_catch_up -= 1
+  } else if @game.tick(ms) {
+    show_thump(before)
+  }
+
   @booth.watch(@game, ms)
 }
 

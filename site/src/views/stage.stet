@@ -22,12 +22,12 @@ pub view Stage() {
     on.pointermove={
       for move in moves_in(event) { hands.pointer_move(move.id, spot_of(move), move.time_stamp) }
     }
-    on.pointerup={hands.pointer_up(event.id)}
+    on.pointerup={hands.pointer_up(event.id, event.time_stamp)}
     on.pointercancel={hands.pointer_lost(event.id)}
     on.lostpointercapture={hands.pointer_lost(event.id)}
     on.pointerleave={hands.stop_aiming()}
     on.keydown={hands.key_down(event)}
-    on.keyup={hands.key_up(event.key)}
+    on.keyup={hands.key_up(event)}
     on.blur={hands.keys_lost()}
     // A lingering finger would otherwise open the browser's menu.
     on.contextmenu.prevent={}
