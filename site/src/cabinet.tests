@@ -1,6 +1,6 @@
 import test_tabs { BrowserTab, becomes_true, css, open_tab, role, wait }
 import ./driver {
-  beat, point, survey, color, cross_section, fold, fufu, hold, lists, offer, open_match, put_in,
+  beat, bring_on_from, choose, copy_of, point, survey, color, cross_section, fold, fufu, hold, lists, offer, open_match, put_in,
   save_trophy, score, sobolo, status, tap, three_rings,
 }
 import ./rules/trophy_file { file_with }
@@ -34,13 +34,6 @@ test "a trophy isn't said to be in until it's stored" {
   expect not tab.is_visible("Silverware")
   tab.set_storage_full(false)
   expect put_in(tab, "A") == "“A” is in the cabinet. Ayekoo!"
-}
-
-// Brings on a trophy from the open cabinet, and waits for that to close.
-fn bring_on_from(tab: BrowserTab, place: Int) {
-  offer(tab, place, "Bring it on")
-  expect becomes_true(10s, () => tab.count(role(:dialog)) == 0)
-  wait(100ms)
 }
 
 fn has_three_rings(tab: BrowserTab) -> Bool {
@@ -306,19 +299,6 @@ test "case 3: a trophy's shot, a second of the same name, a rename and a removal
   tab.reload()
   tab.click("Cabinet")
   expect lists(tab, ["Three rings 4 – 4", "cat 2 3 – 3"])
-}
-
-fn copy_of(tab: BrowserTab, place: Int) -> List<u8> {
-  earlier = tab.downloads().size
-  offer(tab, place, "Save a copy")
-  expect becomes_true(10s, () => tab.downloads().size > earlier)
-  tab.downloads()[earlier].body
-}
-
-fn choose(tab: BrowserTab, name: Str, file: [u8]) -> Text {
-  tab.add_file(name, "application/octet-stream", file)
-  tab.type(css("input[type=file]"), name)
-  status(tab)
 }
 
 test "case 7: a copy is carried to another browser, with its own name, date and figures" {

@@ -1,6 +1,6 @@
 // Plays the page as a person would, in the dough's own units, and reads its canvases back.
 import json
-import test_tabs { BrowserTab, TestColor, becomes_true, css, open_tab, wait }
+import test_tabs { BrowserTab, TestColor, becomes_true, css, open_tab, role, wait }
 import ./rules/knead { point_count }
 import ./rules/leftovers { Leftovers }
 import ./rules/picture { Picture }
@@ -9,6 +9,7 @@ import ./rules/samples { spots_within }
 
 pub const fufu = "#f8f1de"
 pub const sobolo = "#b0174f"
+pub const kontomire = "#1f7a4a"
 
 pub fn bowl() -> Text { css("#bowl") }
 
@@ -159,4 +160,24 @@ pub fn is_sobolo_on_shelf(tab: BrowserTab, x: F64, y: F64) -> Bool {
 // Presses a button on one of the shelves, counting from 1.
 pub fn offer(tab: BrowserTab, place: Int, button: Str) {
   tab.click(css("#shelves li:nth-child({place}) button", text: button))
+}
+
+// Brings on a trophy from the open cabinet, and waits for that to close.
+pub fn bring_on_from(tab: BrowserTab, place: Int) {
+  offer(tab, place, "Bring it on")
+  expect becomes_true(10s, () => tab.count(role(:dialog)) == 0)
+  wait(100ms)
+}
+
+pub fn copy_of(tab: BrowserTab, place: Int) -> List<u8> {
+  earlier = tab.downloads().size
+  offer(tab, place, "Save a copy")
+  expect becomes_true(10s, () => tab.downloads().size > earlier)
+  tab.downloads()[earlier].body
+}
+
+pub fn choose(tab: BrowserTab, name: Str, file: [u8]) -> Text {
+  tab.add_file(name, "application/octet-stream", file)
+  tab.type(css("input[type=file]"), name)
+  status(tab)
 }

@@ -1,0 +1,78 @@
+#!/usr/bin/env python3
+"""A tab has to bench another's drawing before it can save, and the cabinet refuses it or is slow.
+
+A page test can only fill all of the browser's storage at once.
+"""
+import time
+
+from chromium import open_match, wait_until
+
+# While `full` has "mound" or "cabinet" in it, that kind of storage takes nothing.
+FILLABLE = """window.full = [];
+for (const [kind, store, write] of [["mound", Storage, "setItem"],
+                                    ["cabinet", IDBObjectStore, "put"]]) {
+  const real = store.prototype[write];
+  store.prototype[write] = function (...details) {
+    if (full.includes(kind)) throw new DOMException("", "QuotaExceededError");
+    return real.apply(this, details);
+  };
+}"""
+
+CANNOT_SAVE = "couldn't be saved"
+
+
+def ring(page, score):
+    page.evaluate('document.querySelector("#bowl").focus()')
+    page.press(" ")
+    wait_until("the pestle lands", lambda: page.score() == f"{score} – {score}")
+
+
+def saved(page):
+    """The saved drawing's turns and its colours."""
+    drawing = page.kept() or {"tally": {"thumps": 0}, "patches": []}
+    return drawing["tally"]["thumps"], {patch["dye"] for patch in drawing["patches"]}
+
+
+def open_tab(page):
+    page.open_window(page.evaluate("location.href"))
+    wait_until("it's ready", lambda: page.shows("#mortar[width]"))
+    return page.session
+
+
+def shelves(page):
+    page.click("Cabinet")
+    wait_until("they're listed", page.trophies)
+    time.sleep(0.5)
+    plaques = page.evaluate("""[...document.querySelectorAll(".plaque")]
+      .map(plaque => [...plaque.querySelectorAll("h3, b")].map(it => it.textContent).join(" "))""")
+    page.click("Play on")
+    return plaques
+
+
+with open_match() as page:
+    first, second = page.session, open_tab(page)
+    page.session = first
+    page.evaluate(FILLABLE + "full = ['mound', 'cabinet']")
+    ring(page, 1)
+    wait_until("it says that it can't save", lambda: page.says(CANNOT_SAVE))
+    page.evaluate("full = ['cabinet']")
+    page.session = second
+    page.press("5")
+    ring(page, 1)
+    wait_until("the second tab saves", lambda: saved(page) == (1, {"kontomire"}))
+
+    page.session = first
+    ring(page, 2)
+    time.sleep(2)
+    assert page.score() == "2 – 2" and page.says(CANNOT_SAVE)
+    open_tab(page)
+    assert page.score() == "1 – 1" and saved(page) == (1, {"kontomire"})
+    page.call("Page.close")
+
+    page.session = first
+    page.evaluate("full = []")
+    ring(page, 3)
+    wait_until("the first tab saves", lambda: not page.says(CANNOT_SAVE))
+    page.call("Page.reload")
+    wait_until("the three rings are back", lambda: page.score() == "3 – 3")
+    assert saved(page) == (3, {"sobolo"}) and shelves(page) == ["Left on the bench 1 – 1"]
