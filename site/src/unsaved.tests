@@ -1,6 +1,15 @@
 // A tab whose save has failed, and the drawings that other tabs save meanwhile.
+import json
+import random
 import test_tabs { BrowserTab, role, wait }
-import ./driver { bring_on_from, color, fufu, kontomire, lists, open_match, score, sobolo, tap }
+import ./driver {
+  bring_on_from, color, copy_of, fufu, kontomire, lists, open_match, score, shelves, sobolo, tap,
+}
+import ./rules/leftovers { Leftovers }
+import ./rules/picture { Picture }
+import ./rules/point { Point, middle }
+import ./rules/trophy_file
+import ./rules/turn { Dab, Turn }
 
 with test_tabs
 
@@ -50,4 +59,66 @@ test "once there's room a tab saves again, and the other tab's drawing goes on t
   expect lists(first, ["Left on the bench 1 – 1"])
   bring_on_from(first, 1)
   expect color(first, 300.0, 38.0) == kontomire and color(first, -300.0, 38.0) == fufu
+}
+
+fn saved(tab: BrowserTab) -> Picture {
+  json.decode<Leftovers>(tab.stored(:unsent, "leftovers") else return Picture {}).picture()
+}
+
+fn has_ring(picture: Picture, at: Point) -> Bool {
+  picture.dough.dye_at(Point(at.x, at.y + 38.0)) is not none
+}
+
+// Another tab adds a ring, while this one is frozen or too busy to hear of it.
+fn save_unheard(tab: BrowserTab, at: Point) {
+  var picture = saved(tab)
+  picture.begin(Turn(Dab { dye: :pepper }, at))
+  picture.thump(1)
+  tab.store(:unsent, "leftovers", json.encode(Leftovers(picture)), is_heard: false)
+}
+
+fn trophies(tab: BrowserTab) -> List<Picture> {
+  tab.click("Cabinet")
+  wait(1s)
+  var pictures = List<Picture>()
+  for place in 1..=shelves(tab).size {
+    pictures.push(trophy_file.opened(copy_of(tab, place)).drawing.picture())
+  }
+
+  pictures
+}
+
+test "however storage comes and goes, no saved ring is lost, and a tab with room is saved" {
+  set_time_limit(600s)
+  var rng = random.new(each(1..=4)), once_saved = List<Point>()
+  tabs = List.filled_by(2, _ => open_match())
+  for tab in tabs { tab.set_frame_rate(5) }
+  for round in 0..6 {
+    (at, unheard_at) = (middle.around(400.0, F64(round)), middle.around(200.0, F64(round)))
+    tab = tabs[rng.below(2)]
+    if rng.chance(0.3) {
+      save_unheard(tab, unheard_at)
+      once_saved.push(unheard_at)
+    }
+
+    is_full = rng.chance(0.4)
+    tab.set_storage_full(is_full)
+    tap(tab, at.x, at.y)
+    if rng.chance(0.3) {
+      tab.hide()
+      tab.show()
+    }
+
+    wait(1s)
+    tab.set_storage_full(false)
+    if has_ring(saved(tab), at) { once_saved.push(at) }
+    if not is_full {
+      tally = saved(tab).tally
+      expect not says_it_cannot_save(tab) and score(tab) == "{tally.turns} – {tally.thumps}"
+      expect has_ring(saved(tab), at) == (color(tab, at.x, at.y + 38.0) == sobolo)
+    }
+  }
+
+  kept = trophies(tabs[0]) + [saved(tabs[0])]
+  for at in once_saved { expect kept.any(picture => has_ring(picture, at)) }
 }
