@@ -2,7 +2,7 @@
 """Things happen while the cabinet is waiting for storage, which a page test's steps never overlap."""
 import time
 
-from chromium import button, open_match, wait_until
+from chromium import HOLD_NEXT_TROPHY, button, open_match, ring, wait_until
 
 # The page's storage answers nobody until `resume` is called.
 STALL = """(async () => {
@@ -20,12 +20,6 @@ STALL = """(async () => {
 REFUSE_WRITES = """for (const write of ["put", "add", "delete"]) {
   IDBObjectStore.prototype[write] = () => { throw new DOMException("", "QuotaExceededError") };
 }"""
-
-
-def ring(page, score):
-    page.evaluate('document.querySelector("#bowl").focus()')
-    page.press(" ")
-    wait_until("the pestle lands", lambda: scores(page, ".score") == [f"{score} – {score}"])
 
 
 def scores(page, selector):
@@ -61,16 +55,7 @@ with open_match() as page:
     wait_until("the second tab has both rings", lambda: scores(page, ".score") == ["2 – 2"])
     page.session = first
     page.click("Cabinet")
-    page.evaluate(f"""{{
-      const put = IDBObjectStore.prototype.put;
-      IDBObjectStore.prototype.put = function (...details) {{
-        IDBObjectStore.prototype.put = put;
-        const store = this;
-        (function spin() {{ if (!window.mayFinish) store.count().onsuccess = spin }})();
-        window.isBenching = true;
-        return put.apply(store, details);
-      }};
-    }}""")
+    page.evaluate(HOLD_NEXT_TROPHY)
     page.click("Bring it on")
     wait_until("the mound is being benched", lambda: page.evaluate("window.isBenching"))
     page.session = second

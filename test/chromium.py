@@ -15,6 +15,18 @@ import time
 DYES = "sobolo pepper palm_oil turmeric kontomire pea_flower purple_yam shito".split()
 SAVED = "stet-account/:unsent/leftovers"
 
+# The next trophy isn't stored until `mayFinish` is set.
+HOLD_NEXT_TROPHY = """{
+  const put = IDBObjectStore.prototype.put;
+  IDBObjectStore.prototype.put = function (...details) {
+    IDBObjectStore.prototype.put = put;
+    const store = this;
+    (function spin() { if (!window.mayFinish) store.count().onsuccess = spin })();
+    window.isBenching = true;
+    return put.apply(store, details);
+  };
+}"""
+
 
 class Chromium:
     def __init__(self, profile):
@@ -111,6 +123,12 @@ def wait_until(what, condition):
         if time.monotonic() > deadline:
             sys.exit(f"Gave up waiting until {what}")
         time.sleep(0.2)
+
+
+def ring(page, score):
+    page.evaluate('document.querySelector("#bowl").focus()')
+    page.press(" ")
+    wait_until("the pestle lands", lambda: page.score() == f"{score} – {score}")
 
 
 class Files(http.server.SimpleHTTPRequestHandler):

@@ -5,7 +5,7 @@ A page test can only fill all of the browser's storage at once.
 """
 import time
 
-from chromium import open_match, wait_until
+from chromium import HOLD_NEXT_TROPHY, open_match, ring, wait_until
 
 # While `full` has "mound" or "cabinet" in it, that kind of storage takes nothing.
 FILLABLE = """window.full = [];
@@ -19,12 +19,6 @@ for (const [kind, store, write] of [["mound", Storage, "setItem"],
 }"""
 
 CANNOT_SAVE = "couldn't be saved"
-
-
-def ring(page, score):
-    page.evaluate('document.querySelector("#bowl").focus()')
-    page.press(" ")
-    wait_until("the pestle lands", lambda: page.score() == f"{score} – {score}")
 
 
 def saved(page):
@@ -49,19 +43,25 @@ def shelves(page):
     return plaques
 
 
-with open_match() as page:
+def part_tabs(page):
+    """The first tab has a ring that it couldn't save, and the second has saved another."""
     first, second = page.session, open_tab(page)
     page.session = first
     page.evaluate(FILLABLE + "full = ['mound', 'cabinet']")
     ring(page, 1)
     wait_until("it says that it can't save", lambda: page.says(CANNOT_SAVE))
-    page.evaluate("full = ['cabinet']")
+    page.evaluate("full = []")
     page.session = second
     page.press("5")
     ring(page, 1)
     wait_until("the second tab saves", lambda: saved(page) == (1, {"kontomire"}))
+    return first, second
 
+
+with open_match() as page:
+    first, second = part_tabs(page)
     page.session = first
+    page.evaluate("full = ['cabinet']")
     ring(page, 2)
     time.sleep(2)
     assert page.score() == "2 – 2" and page.says(CANNOT_SAVE)
@@ -76,3 +76,18 @@ with open_match() as page:
     page.call("Page.reload")
     wait_until("the three rings are back", lambda: page.score() == "3 – 3")
     assert saved(page) == (3, {"sobolo"}) and shelves(page) == ["Left on the bench 1 – 1"]
+
+# The second tab saves again while its drawing is being benched, and both drawings are kept.
+with open_match() as page:
+    first, second = part_tabs(page)
+    page.session = first
+    page.evaluate(HOLD_NEXT_TROPHY)
+    ring(page, 2)
+    wait_until("the ring is being benched", lambda: page.evaluate("window.isBenching"))
+    page.session = second
+    ring(page, 2)
+    wait_until("the second tab saves again", lambda: saved(page) == (2, {"kontomire"}))
+    page.session = first
+    page.evaluate("window.mayFinish = true")
+    wait_until("the first tab saves", lambda: saved(page) == (2, {"sobolo"}))
+    assert shelves(page) == ["Left on the bench 2 – 2", "Left on the bench 1 – 1"]

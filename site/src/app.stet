@@ -4,6 +4,7 @@ import widgets/toasts
 import ./cabinet
 import ./commands
 import ./play
+import ./sound
 import ./vault
 import ./views/showcase { Showcase }
 import ./views/commentators { Commentators }
@@ -19,11 +20,26 @@ claim before play.bring_on(_, benched) {
   benched is not some(mound) or cabinet.make_safe(mound) returned true
 }
 
+// The same goes for a save that replaces another tab's drawing.
+claim before play.overwrite(_, benched) {
+  benched is not some(drawing) or cabinet.make_safe(drawing) returned true
+}
+
 claim before vault.remove(_) { dialog.confirm returned true }
 
 // Nothing else can write to the cabinet. Taking a lock counts as using storage, but the work that's
 // done under it isn't let off.
 claim never uses Storage.set_file except [
+  vault.add,
+  vault.rename,
+  vault.remove,
+  cabinet.one_tab_at_a_time,
+]
+
+// Nor is there any other way to save the mound.
+claim never uses Storage.set except [
+  play.overwrite,
+  sound.toggle,
   vault.add,
   vault.rename,
   vault.remove,

@@ -97,7 +97,7 @@ fn substitute(id: Str) {
 }
 
 // Returns true if the cabinet has the drawing, under any name.
-fn make_safe(drawing: Leftovers) -> Bool {
+pub fn make_safe(drawing: Leftovers) -> Bool {
   claim if result {
     any_holds(_, drawing) returned true or vault.add returned true
   }
@@ -157,7 +157,7 @@ fn dated_today(name: Name, drawing: Leftovers) -> Trophy {
 
 // Two tabs could otherwise each find that a trophy is missing, and both add it. A page that's
 // served over plain http has no locks, and takes that chance.
-fn one_tab_at_a_time(work: fn()) {
+pub fn one_tab_at_a_time(work: fn()) {
   if not navigator.supports("locks") { return await work() }
   _ = await navigator.locks.request("cabinet", _ => await work()) catch _ {
     warn("The cabinet couldn't be changed. {storage_trouble}")

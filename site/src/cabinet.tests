@@ -1,7 +1,7 @@
 import test_tabs { BrowserTab, becomes_true, css, open_tab, role, wait }
 import ./driver {
-  beat, bring_on_from, choose, copy_of, point, survey, color, cross_section, fold, fufu, hold, lists, offer, open_match, put_in,
-  save_trophy, score, sobolo, status, tap, three_rings,
+  beat, bring_on_from, choose, copy_of, point, survey, color, cross_section, fold, fufu, hold,
+  lists, offer, open_match, put_in, save_trophy, score, sobolo, status, tap, three_rings,
 }
 import ./rules/trophy_file { file_with }
 

@@ -1,6 +1,8 @@
 // The match that's on the screen. Every change to it goes through this file.
 import browser
+import json
 import storage
+import ./cabinet
 import ./commentary/booth { Booth }
 import ./commentary/moment
 import ./rules/bench
@@ -15,12 +17,14 @@ import ./rules/swell { Swell }
 import ./rules/turn { Dab, Helping }
 import ./sound
 
+const saved_key = "leftovers"
+
 // This area outlasts a crash, after which the drawing comes back as an outside change.
 live leftovers =
-  storage.slot("leftovers", Leftovers(Picture {}), area: :unsent, on.outside_change: catch_up())
+  storage.slot(saved_key, Leftovers(Picture {}), area: :unsent, on.outside_change: catch_up())
 
 // Earlier versions of the page kept the drawing here.
-live old_leftovers = storage.slot("leftovers", Leftovers(Picture {}))
+live old_leftovers = storage.slot(saved_key, Leftovers(Picture {}))
 
 pub var game = (@leftovers.found else @old_leftovers.value).game()
 pub var booth = Booth()
@@ -43,13 +47,16 @@ pub live has_drawing = @game.picture.tally.turns > 0
 // or closed can't replace another tab's drawing.
 var has_new_play = false
 
+// The last saved copy that was on this tab's mound.
+var shown_copy = @leftovers.found
+
 // A busy picture takes a while to save, so this waits for a pause and doesn't upset a rhythm.
 task keep_at_pause {
   run while @has_new_play and not @game.pestle.sees_hand()
-  restart on @game.picture.tally
+  restart on @game.picture
 
   await sleep(700ms)
-  keep_leftovers()
+  if keep_leftovers() is not none { bench_and_keep() }
 }
 
 // A phone may discard a hidden tab without telling it, and not every browser hides a closing one.
@@ -63,19 +70,57 @@ task check_on_waking {
   document.on_visibilitychange(_ => if not document.hidden { @leftovers.read_again() })
 }
 
-fn keep_leftovers() {
-  if not @has_new_play { return }
-  drawing = Leftovers.from_game(@game)
+// Saves nothing if that would lose another tab's drawing, and returns that drawing instead.
+// `benched` is one that the cabinet is known to hold.
+fn keep_leftovers(benched: Leftovers? = none) -> ignorable Leftovers? {
+  if not @has_new_play { return none }
+  stored = stored_copy()
 
-  // After a failed save, a slot ignores other tabs. Unlike `set`, this won't erase their work.
-  @leftovers.change(saved => saved = drawing)
+  // Looking may have brought on a substitution.
+  if not @has_new_play { return none }
+  in_the_way = bench.before_saving(@game, stored, @shown_copy)
+  if in_the_way is not none and in_the_way != benched { return in_the_way }
+  overwrite(stored, benched)
+  none
+}
+
+fn overwrite(stored: Leftovers?, benched: Leftovers?) {
+  proved require bench.before_saving(@game, stored, @shown_copy) is not some(lost)
+    or lost == benched
+
+  drawing = Leftovers.from_game(@game)
+  @leftovers.set(drawing)
   @has_new_play = @leftovers.has_failed
+  if not @has_new_play { @shown_copy = drawing }
+}
+
+// Benching takes time, in which another tab may save again.
+action bench_and_keep() {
+  queue if running
+
+  await cabinet.one_tab_at_a_time(() => {
+    var in_the_way = keep_leftovers()
+    while in_the_way is some(drawing) and await cabinet.make_safe(drawing) {
+      in_the_way = keep_leftovers(benched: drawing)
+    }
+  })
+}
+
+// After a failed save, a slot ignores other tabs, so only the browser knows what's there.
+fn stored_copy() -> Leftovers? {
+  if @leftovers.has_failed {
+    return json.try_decode<Leftovers>(try Storage.get(:unsent, saved_key))
+  }
+
+  @leftovers.read_again()
+  @leftovers.found
 }
 
 // A tab that kept its old picture would save it over the newer one at its next turn.
 fn catch_up() {
   newer = @leftovers.found else return
   newer.bring_on(edit @game)
+  @shown_copy = newer
   @has_new_play = false
   cut_to_picture()
   @booth.notice(:substitution)

@@ -3,7 +3,7 @@ import math { tau }
 import random
 import test_tabs { BrowserTab, becomes_true, css, open_blank_tab, role, wait }
 import ./driver {
-  color, fold, fufu, hold, open_match, point, resume_match, save_trophy, saved_points, score,
+  color, fold, fufu, hold, lists, open_match, point, resume_match, save_trophy, saved_points, score,
   shade_gap, sobolo, survey, tap,
 }
 import ./rules/gestures { busy_picture }
@@ -429,20 +429,26 @@ test "a drawing that couldn't be saved is kept on leaving, if there's room by th
   expect color(open_match(), 0.0, 38.0) == sobolo
 }
 
-test "trying a save again doesn't replace a drawing that another tab has saved since" {
+test "trying a save again only replaces another tab's drawing after a turn, and benches it first" {
   set_time_limit(120s)
   tab = open_match()
   tab.set_storage_full(true)
   tap(tab, 0.0, 0.0)
+  wait(1s)
   tab.hide()
   tab.set_storage_full(false)
   newer = json.encode(Leftovers(SetPiece.rose.picture()))
   tab.store(:unsent, "leftovers", newer, is_heard: each(true, false))
   tab.show()
-  tap(tab, 200.0, 0.0)
   wait(1s)
   expect tab.stored(:unsent, "leftovers") == newer
-  expect tab.texts(css(".score b")) == ["2 – 2"] and tab.has_text(role(:alert), "couldn't be saved")
+  expect score(tab) == "1 – 1" and tab.has_text(role(:alert), "couldn't be saved")
+  tap(tab, 200.0, 0.0)
+  wait(1s)
+  tab.click("Cabinet")
+  expect lists(tab, ["Left on the bench 6 – 6"]) and tab.texts(role(:alert)).is_empty()
+  tab.reload()
+  expect score(tab) == "2 – 2"
 }
 
 test "a drawing near the limit on points looks the same after a reload" {

@@ -3,7 +3,8 @@ import json
 import random
 import test_tabs { BrowserTab, role, wait }
 import ./driver {
-  bring_on_from, color, copy_of, fufu, kontomire, lists, open_match, score, shelves, sobolo, tap,
+  bring_on_from, color, copy_of, fufu, kontomire, lists, open_match, put_in, score, shelves, sobolo,
+  tap,
 }
 import ./rules/leftovers { Leftovers }
 import ./rules/picture { Picture }
@@ -59,6 +60,30 @@ test "once there's room a tab saves again, and the other tab's drawing goes on t
   expect lists(first, ["Left on the bench 1 – 1"])
   bring_on_from(first, 1)
   expect color(first, 300.0, 38.0) == kontomire and color(first, -300.0, 38.0) == fufu
+}
+
+test "the other tab's drawing isn't benched if a trophy holds it, or if it has been cleared" {
+  set_time_limit(300s)
+  (first, second) = parted_tabs()
+  is_cleared = each(false, true)
+  if is_cleared { second.click("Fresh mound") } else { _ = put_in(second, "Green") }
+  wait(1s)
+  ring_and_pause(first, 0.0)
+  expect has_two_sobolo_rings(second)
+  first.click("Cabinet")
+  expect if is_cleared { lists(first, []) } else { lists(first, ["Green 1 – 1"]) }
+}
+
+test "a trophy that comes on in a tab that couldn't save is saved, even with the same figures" {
+  set_time_limit(300s)
+  (first, second) = parted_tabs()
+  _ = put_in(first, "Red")
+  first.click("Cabinet")
+  bring_on_from(first, 1)
+  wait(1500ms)
+  expect not says_it_cannot_save(first) and color(second, -300.0, 38.0) == sobolo
+  first.click("Cabinet")
+  expect lists(first, ["Left on the bench 1 – 1", "Red 1 – 1"])
 }
 
 fn saved(tab: BrowserTab) -> Picture {

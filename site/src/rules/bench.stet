@@ -1,4 +1,5 @@
-// Bringing a trophy on, without losing the drawing that it replaces.
+// Bringing a trophy on, or saving over another tab's work, without losing the drawing that's
+// replaced.
 import ./game { Game }
 import ./leftovers { Leftovers }
 import ./picture { Picture }
@@ -9,6 +10,23 @@ pub fn to_bench(game: Game) -> Leftovers? {
   claim result is not some(drawing) or drawing == Leftovers(game.picture)
 
   if game.picture.tally.turns > 0 { Leftovers(game.picture) } else { none }
+}
+
+// What has to be in the cabinet before `game` is saved in place of `stored`. `shown` is the last
+// saved copy that was on this tab's mound. A cleared drawing is only given up for a turn.
+pub fn before_saving(game: Game, stored: Leftovers?, shown: Leftovers?) -> Leftovers? {
+  claim result is not some(drawing)
+    or (stored is some(other) and other != shown and drawing == Leftovers(other.picture()))
+
+  claim result is not none
+    or stored is not some(other)
+    or other == shown
+    or other.tally.turns <= 0
+    or (other.is_cleared and game.picture.tally.turns > 0)
+
+  other = try stored
+  if other == shown or (other.is_cleared and game.picture.tally.turns > 0) { return none }
+  to_bench(Game(other.picture()))
 }
 
 // `benched` is a drawing that the cabinet is known to hold. Storing it takes time, in which the

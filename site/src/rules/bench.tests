@@ -13,3 +13,13 @@ test "a trophy doesn't come on over a mound that has changed since it was benche
   expect game.picture.tally.turns == 1
   expect swap(edit game, rose, to_bench(game)) and Leftovers(game.picture) == rose
 }
+
+test "a fresh mound isn't saved over a drawing that another tab has cleared, but a turn is" {
+  var other = Game(SetPiece.rose.picture()), game = Game(SetPiece.petal.picture())
+  other.clear()
+  stored = Leftovers.from_game(other)
+  expect before_saving(game, stored, none) is none
+  game.clear()
+  expect before_saving(game, stored, none) == Leftovers(SetPiece.rose.picture())
+  expect before_saving(game, stored, stored) is none
+}

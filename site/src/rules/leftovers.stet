@@ -16,7 +16,12 @@ data Patch { dye: Dye, points: List<(Coordinate, Coordinate)> }
 Patch is Json
 
 // A fresh mound is kept as the drawing that it replaced, marked as cleared.
-pub type Leftovers { patches: List<Patch>, pub readonly tally: Tally, is_cleared: Bool = false }
+pub type Leftovers {
+  patches: List<Patch>,
+  pub readonly tally: Tally,
+  pub readonly is_cleared: Bool = false,
+}
+
 pub Leftovers is Json
 
 pub fn Leftovers.new(picture: Picture) -> Leftovers {
