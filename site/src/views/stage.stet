@@ -51,7 +51,7 @@ fn moves_in(event: PointerEvent) -> List<PointerEvent> {
     ..event,
     x: event.x + (move.client_x - event.client_x),
     y: event.y + (move.client_y - event.client_y),
-    time_stamp: move.time_stamp,
+    time_stamp: event.time_stamp + (move.time_stamp - merged.time_stamp),
   })
 
   if moves.is_empty() { [event] } else { moves }
