@@ -44,7 +44,8 @@ def dialogs(page):
 def go_through(page, labels):
     for depth, label in enumerate(labels, 1):
         wait_until(f"{label} is there", lambda: page.evaluate(f"!!{uppermost(label)}"))
-        page.evaluate(f"{uppermost(label)}.focus(); {uppermost(label)}.click()")
+        page.evaluate(f"{uppermost(label)}.focus({{ preventScroll: true }})")
+        page.evaluate(f"{uppermost(label)}.click()")
         wait_until("its dialog is open", lambda: dialogs(page) == depth)
 
 
@@ -110,3 +111,13 @@ for hand, width, most_slip in [(mouse, 1280, 4), (finger, 390, 15)]:
             once = state_after(page, route, label, hand, across)
             twice = state_after(page, route, label, hand, across, gap, slip)
             assert twice == once, f"{label} by {hand.__name__} left {twice}, and not {once}"
+
+        # On a phone the cabinet's Play on is over the dough, which takes a tap a second later.
+        if hand is finger:
+            go_through(page, ["Cabinet"])
+            spot, start = spot_on(page, "Play on", 0.5), time.time()
+            press(page, finger, spot, start)
+            press(page, finger, spot, start + 0.3)
+            assert dialogs(page) == 0 and page.score() == "1 – 1"
+            press(page, finger, spot, start + 1.3)
+            wait_until("the pestle lands", lambda: page.score() == "2 – 2")

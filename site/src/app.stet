@@ -8,6 +8,7 @@ import ./sound
 import ./vault
 import ./views/showcase { Showcase }
 import ./views/commentators { Commentators }
+import ./views/double_clicks
 import ./views/keys_help { KeysHelp }
 import ./views/kit { Kit }
 import ./views/overlay { Overlay }
@@ -49,6 +50,8 @@ claim never uses Storage.set except [
 var listener = shortcuts.Listener()
 
 view Page() {
+  task mind_double_clicks { double_clicks.ignore_strays() }
+
   <main
     class="dark"
     on.keydown={
