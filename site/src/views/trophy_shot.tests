@@ -1,9 +1,13 @@
-import test_tabs { TestColor, becomes_true, css, wait }
-import ../driver { fold, fufu, hold, open_match, resume_match, save_trophy, shade_gap, tap }
+import test_tabs { BrowserTab, TestColor, becomes_true, css, wait }
+import ../driver {
+  bring_on_from, copy_of, fold, fufu, hold, lists, open_match, put_in, resume_match, save_trophy,
+  shade_gap, status, tap,
+}
 import ../rules/gestures { busy_picture }
 import ../rules/point { Point, middle }
 import ../rules/samples { is_solid, spots_within }
 import ../rules/dye { Dye }
+import ../rules/trophy_file
 import ./png_reader { Png }
 
 with test_tabs
@@ -45,9 +49,17 @@ test "a thump that lands as the trophy comes out is counted on it" {
 }
 
 // In the file, a unit of dough is a pixel, and the middle of the mortar is 840 from the top left.
-// The light on the mound shifts each colour a little, so this finds the closest one.
 fn dye_in(png: Png, spot: Point) -> Dye? {
-  pixel = png.color_at((840.0 + spot.x).to_int_clamped(), (840.0 + spot.y).to_int_clamped())
+  dye_of(png.color_at((840.0 + spot.x).to_int_clamped(), (840.0 + spot.y).to_int_clamped()))
+}
+
+fn dye_on_cup(tab: BrowserTab, spot: Point) -> Dye? {
+  scale = tab.bounding_box(css("#trophy")).width / 1680.0
+  dye_of(tab.color_at(css("#trophy"), (840.0 + spot.x) * scale, (840.0 + spot.y) * scale))
+}
+
+// The light on the mound shifts each colour a little, so this finds the closest one.
+fn dye_of(pixel: TestColor) -> Dye? {
   closest =
     Dye.all.min_by(dye => shade_gap(pixel, shade_of(dye.color))) else panic("there are dyes")
   (to_dye, to_fufu) = (shade_gap(pixel, shade_of(closest.color)), shade_gap(pixel, shade_of(fufu)))
@@ -82,4 +94,43 @@ test "a second file has the drawing as it is by then, even in the middle of a re
   png = Png(save_trophy(tab))
   expect dye_in(png, Point(-200.0, 38.0)) == :sobolo and dye_in(png, Point(-200.0, 0.0)) is none
   expect dye_in(png, Point(200.0, 38.0)) == :pea_flower and dye_in(png, Point(0.0, 338.0)) is none
+}
+
+const left = Point(-200.0, 38.0)
+const right = Point(200.0, 38.0)
+
+fn dyes_in_trophy(tab: BrowserTab, place: Int) -> (Dye?, Dye?) {
+  dough = trophy_file.opened(copy_of(tab, place)).drawing.picture().dough
+  (dough.dye_at(left), dough.dye_at(right))
+}
+
+test "the cup changes with the mound and keeps its name, and what's on it is what's kept" {
+  set_time_limit(300s)
+  (first, second) = (open_match(), open_match())
+  first.click("Kontomire")
+  tap(first, 200.0, 0.0)
+  _ = put_in(first, "Green")
+  first.click("Fresh mound")
+  first.click("Sobolo")
+  tap(first, -200.0, 0.0)
+  first.click("Trophy shot")
+  first.type("Name on the cup", "Red")
+  wait(1s)
+  expect dye_on_cup(first, left) == :sobolo
+
+  second.click("Cabinet")
+  bring_on_from(second, 1)
+  expect dye_on_cup(first, right) == :kontomire and dye_on_cup(first, left) is none
+  expect first.value("Name on the cup") == "Red"
+  first.click("Put it in the cabinet")
+  expect status(first) == "“Red” is in the cabinet. Ayekoo!"
+  first.click("Save the picture")
+  expect becomes_true(10s, () => first.downloads().size == 1)
+  png = Png(first.downloads()[0].body)
+  expect dye_in(png, right) == :kontomire and dye_in(png, left) is none
+
+  second.click("Cabinet")
+  expect lists(second, ["Red 1 – 1", "Left on the bench 1 – 1", "Green 1 – 1"])
+  expect dyes_in_trophy(second, 1) == (none, some(Dye.kontomire))
+  expect dyes_in_trophy(second, 2) == (some(Dye.sobolo), none)
 }
