@@ -1,13 +1,18 @@
+import json
+import random
 import test_tabs { BrowserTab, TestColor, becomes_true, css, wait }
 import ../driver {
-  bring_on_from, copy_of, fold, fufu, hold, lists, open_match, put_in, resume_match, save_trophy,
-  shade_gap, status, tap,
+  bring_on_from, copy_of, fold, fufu, hold, lists, offer, open_match, put_in, resume_match,
+  save_trophy, shade_gap, status, tap,
 }
 import ../rules/gestures { busy_picture }
 import ../rules/point { Point, middle }
 import ../rules/samples { is_solid, spots_within }
 import ../rules/dye { Dye }
+import ../rules/leftovers { Leftovers }
+import ../rules/picture { Picture }
 import ../rules/trophy_file
+import ../rules/turn { Dab, Turn }
 import ./png_reader { Png }
 
 with test_tabs
@@ -133,4 +138,49 @@ test "the cup changes with the mound and keeps its name, and what's on it is wha
   expect lists(second, ["Red 1 – 1", "Left on the bench 1 – 1", "Green 1 – 1"])
   expect dyes_in_trophy(second, 1) == (none, some(Dye.kontomire))
   expect dyes_in_trophy(second, 2) == (some(Dye.sobolo), none)
+}
+
+// One ring or two. Many of these have the same figures.
+fn some_rings(edit rng: random.Rng) -> Picture {
+  var picture = Picture {}
+  for x in [-200.0, 200.0][..1 + rng.below(2)] {
+    picture.begin(Turn(Dab { dye: rng.choice(Dye.all) }, Point(x, 0.0)))
+    picture.thump(1)
+  }
+
+  picture
+}
+
+fn is_on_cup(tab: BrowserTab, picture: Picture) -> Bool {
+  for spot in [left, right] {
+    if dye_on_cup(tab, spot) != picture.dough.dye_at(spot) { return false }
+  }
+
+  true
+}
+
+test "whatever comes on, the mound's shot shows it, and a trophy's shot stays" {
+  set_time_limit(300s)
+  var rng = random.new(each(1, 2)), picture = some_rings(edit rng)
+  tab = resume_match(picture)
+  tab.click("Trophy shot")
+  for _ in 0..8 {
+    picture = some_rings(edit rng)
+    tab.store(:unsent, "leftovers", json.encode(Leftovers(picture)))
+    wait(100ms)
+    expect is_on_cup(tab, picture)
+  }
+
+  tab.click("Put it in the cabinet")
+  _ = status(tab)
+  tab.click("Play on")
+  tab.press("c")
+  wait(1s)
+  offer(tab, 1, "Trophy shot")
+  expect becomes_true(10s, () => tab.count(css("#trophy")) == 1)
+  for _ in 0..3 {
+    tab.store(:unsent, "leftovers", json.encode(Leftovers(some_rings(edit rng))))
+    wait(100ms)
+    expect is_on_cup(tab, picture)
+  }
 }
