@@ -15,15 +15,15 @@ var name = ""
 // It shows the mound, unless it's given a trophy from the cabinet.
 pub view TrophyShot(on.close, trophy: Trophy? = none) {
   live title = trophy?.name else engraved(@name)
-  live tally = trophy?.drawing.tally else play.game.picture.tally
+  live picture = trophy?.drawing.picture() else play.game.picture
+  live tally = @picture.tally
 
   task develop {
-    // The tally changes if a thump lands just after the dialog has opened.
-    restart on @title, @tally, wipes.count
+    restart on @title, @picture, wipes.count
 
     await next_draw()
     pen = trophy_canvas()?.get_context("2d") else return
-    paint_trophy(pen, trophy?.drawing.picture() else play.game.picture, @title)
+    paint_trophy(pen, @picture, @title)
   }
 
   fn save() {
@@ -61,7 +61,7 @@ pub view TrophyShot(on.close, trophy: Trophy? = none) {
         <button
           type="button"
           disabled={not play.has_drawing}
-          on.click={cabinet.put_in(@title, Leftovers(play.game.picture))}
+          on.click={cabinet.put_in(@title, Leftovers(@picture))}
         >
           <Icon name={icons.shelving_unit}/>"Put it in the cabinet"
         </button>
