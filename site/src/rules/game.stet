@@ -371,6 +371,48 @@ spec fn owed(game: Game) -> Int {
   if game.pestle.is_due or game.folding_hand is not none { 1 } else { 0 }
 }
 
+// Whatever is done in a match, its score is one that a file may have, so long as the drawings that
+// come on have such scores. Only the prover uses this.
+pub fn score_after(first: Picture, events: [Event]) -> Tally {
+  claim if is_possible(first) and events.all(brings_possible) {
+    result.thumps <= result.turns + result.extras
+  }
+
+  var game = Game(first)
+  for event in events {
+    invariant if is_possible(first) and events.all(brings_possible) {
+      game.past.all(is_possible)
+        and game.undone.all(is_possible)
+        and spare_thumps(game.picture) >= if game.is_extra_due { 0 } else { owed(game) }
+    }
+
+    match event {
+      :press(id, at, dab, made_ms) => game.press(id, at, dab, made_ms)
+      :drag(id, to) => game.drag(id, to)
+      :release(id) => game.release(id)
+      :interrupt(id) => game.interrupt(id)
+      :tick(ms) => game.tick(ms)
+      :ask => game.ask()
+      :undo => game.undo()
+      :redo => game.redo()
+      :clear => game.clear()
+      :substitute(picture) => game.substitute(picture)
+    }
+  }
+
+  game.picture.tally
+}
+
+spec fn spare_thumps(picture: Picture) -> Int {
+  picture.tally.turns + picture.tally.extras - picture.tally.thumps
+}
+
+spec fn is_possible(picture: Picture) -> Bool { spare_thumps(picture) >= 0 }
+
+spec fn brings_possible(event: Event) -> Bool {
+  event is not :substitute(picture) or is_possible(picture)
+}
+
 // From any point in a match, one undo takes back an extra thump, bit for bit, whether or not it has
 // landed. Only the prover uses this.
 pub fn extra_undone(start: Game, pauses: [Size]) -> Picture {
@@ -409,7 +451,8 @@ spec fn is_one_more(before: Game, after: Game) -> Bool {
     and after.rally == before.rally + 1
     and now.thumps == tally.thumps + 1
     and now.best_rally == max(tally.best_rally, after.rally)
-    and now == Tally { ..tally, thumps: now.thumps, best_rally: now.best_rally }
+    and now
+      == Tally { ..tally, thumps: now.thumps, best_rally: now.best_rally, extras: tally.extras + 1 }
 }
 
 spec fn has_same_pictures(before: Game, after: Game) -> Bool {
@@ -437,7 +480,7 @@ spec fn is_fresh_mound(picture: Picture) -> Bool {
     and picture.dough.layers.map(layer => layer.dye) == Dye.all
     and picture.turn is none
     and picture.tally
-      == Tally { turns: 0, thumps: 0, petals: 0, feathers: 0, roses: 0, best_rally: 0 }
+      == Tally { turns: 0, thumps: 0, petals: 0, feathers: 0, roses: 0, best_rally: 0, extras: 0 }
 }
 
 // The picture has joined the past, which loses only its oldest picture, and only if it's full.

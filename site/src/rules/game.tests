@@ -287,7 +287,7 @@ test "one more is the thump that a tap of water gets where the turn left off, wi
     tapped.release(1)
     tapped.tick(200)
     expect game.picture.dough == tapped.picture.dough and game.rally == thumps
-    expect game.picture.tally == Tally { ..shapes, thumps, best_rally: thumps }
+    expect game.picture.tally == Tally { ..shapes, thumps, best_rally: thumps, extras: thumps - 1 }
   }
 }
 
@@ -302,7 +302,7 @@ test "however often it's asked for, one more on a rose adds no colour, and undo 
   }
 
   while game.undo() {}
-  expect game.picture.tally == Tally { turns: 5, thumps: 8, roses: 1, best_rally: 8 }
+  expect game.picture.tally == Tally { turns: 5, thumps: 8, roses: 1, best_rally: 8, extras: 3 }
 
   // The latest turn still stands, and the asking can be taken back with no past to go to.
   expect game.ask() and game.undo() and not game.tick(1000)
@@ -360,6 +360,6 @@ test "a turn that missed its thump can be given one, which adds nothing to the p
   game.release(1)
   expect game.undo() and game.redo()
   one_more(edit game)
-  expect game.picture.tally == Tally { turns: 1, thumps: 1, best_rally: 1 }
+  expect game.picture.tally == Tally { turns: 1, thumps: 1, best_rally: 1, extras: 1 }
   expect game.picture.dough.dye_at(Point(100.0, 0.0)) is none
 }

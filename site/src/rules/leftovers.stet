@@ -22,7 +22,7 @@ pub type Leftovers {
   pub readonly is_cleared: Bool = false,
 }
 
-pub Leftovers is Json
+pub Leftovers is Json { is_saved = true }
 
 pub fn Leftovers.new(picture: Picture) -> Leftovers {
   var patches = List<Patch>()

@@ -12,9 +12,32 @@ pub data Tally {
   feathers: Int = 0,
   roses: Int = 0,
   best_rally: Int = 0,
+  // How many of the thumps were asked for, and didn't answer a turn.
+  extras: Int = 0,
 }
 
-Tally is Json
+pub Tally is Json {
+  version = 2
+
+  // An older score can't be judged, so it's credited with the fewest extras that explain it.
+  fn upgrade(take older: TallyV1) -> Tally {
+    TallyV1 { turns, thumps, petals, feathers, roses, best_rally } = older
+    extras = if 0 <= turns < thumps { thumps - turns } else { 0 }
+    Tally { turns, thumps, petals, feathers, roses, best_rally, extras }
+  }
+}
+
+// The figures as they were saved before extra thumps were counted.
+data TallyV1 {
+  turns: Int = 0,
+  thumps: Int = 0,
+  petals: Int = 0,
+  feathers: Int = 0,
+  roses: Int = 0,
+  best_rally: Int = 0,
+}
+
+pub TallyV1 is Json
 
 pub data Picture { dough: Dough = Dough(), turn: Turn? = none, tally: Tally = Tally {} }
 
@@ -57,6 +80,7 @@ pub fn Picture.thump(edit self, rally: Int) {
 
 pub fn Picture.thump_again(edit self, rally: Int) {
   @turn = @turn?.one_more()
+  @tally.extras += 1
   @thump(rally)
 }
 

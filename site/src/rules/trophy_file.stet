@@ -45,6 +45,10 @@ pub fn written(trophy: Trophy) -> Text {
 pub fn opened(file: [u8]) -> Trophy fails Refusal {
   claim if succeeds { result.drawing.tally.turns >= 1 }
   claim if succeeds { 0 <= result.drawing.tally.thumps <= 1_000_000_000_000 }
+  claim if succeeds {
+    result.drawing.tally.thumps <= result.drawing.tally.turns + result.drawing.tally.extras
+  }
+
   claim if succeeds { result.drawing.point_count() <= 45_000 }
 
   if file.is_empty() { fail :empty }
@@ -64,9 +68,9 @@ pub fn opened(file: [u8]) -> Trophy fails Refusal {
 }
 
 fn check(drawing: Leftovers) fails Refusal {
-  Tally { turns, thumps, petals, feathers, roses, best_rally } = drawing.tally
+  Tally { turns, thumps, petals, feathers, roses, best_rally, extras } = drawing.tally
   if turns <= 0 { fail :no_turns }
-  for figure in [turns, thumps, petals, feathers, roses, best_rally] {
+  for figure in [turns, thumps, petals, feathers, roses, best_rally, extras] {
     if not 0 <= figure <= largest_figure { fail :odd_figures }
   }
 

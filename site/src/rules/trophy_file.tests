@@ -2,6 +2,7 @@ import math { tau }
 import ./game { Game }
 import ./gestures { busy_picture, play_all, sixteen_rings }
 import ./point { middle }
+import ./turn { Dab }
 import ./set_piece { SetPiece }
 
 fn trophy_of(drawing: Leftovers) -> Trophy {
@@ -10,7 +11,7 @@ fn trophy_of(drawing: Leftovers) -> Trophy {
 
 fn rose() -> Trophy { trophy_of(Leftovers(SetPiece.rose.picture())) }
 
-// A file as someone might write it by hand.
+// A file as someone might write it by hand. Unless its tally says otherwise, it's an older one.
 pub fn file_with(tally: Str = `"turns":1`, patches: [Text] = []) -> Text {
   `{"kind":"fufu_trophy","name":"A","date":"2027-01-08","drawing":{"tally":{`
     + tally
@@ -39,6 +40,35 @@ test "a copy opens as the trophy that it was, however far Yaw is ahead" {
   expect trophy.drawing.tally.thumps == 216 and opened(written(trophy)) == trophy
 }
 
+type Play = turn | unthumped_turn | one_more | undo | redo | reload
+
+test "after any play on an older drawing a copy opens, but not with a thump too many" (
+  older_thumps: u8,
+  plays: List<Play>,
+) {
+  older = opened(file_with("\"turns\":100,\"thumps\":{older_thumps}"))
+  var game = older.drawing.game()
+  for play in plays {
+    match play {
+      :turn | :unthumped_turn => {
+        game.press(1, middle, Dab { dye: none }, 0)
+        game.release(1)
+        if play == :turn { game.tick(200) }
+      }
+      :one_more => if game.ask() { game.tick(200) }
+      :undo => game.undo()
+      :redo => game.redo()
+      :reload => game = json.decode<Leftovers>(json.encode(Leftovers.from_game(game))).game()
+    }
+  }
+
+  var picture = game.picture
+  trophy = trophy_of(Leftovers(picture))
+  expect opened(written(trophy)) == trophy
+  picture.tally.thumps = picture.tally.turns + picture.tally.extras + 1
+  expect opened(written(trophy_of(Leftovers(picture)))) fails :odd_figures
+}
+
 test "a copy that's cut anywhere is refused as cut short" {
   file = written(trophy_of(opened(file_with(patches: [circle(5)])).drawing))
   for size in 1..file.size { expect opened(file.bytes[..size]) fails :cut_short }
@@ -59,13 +89,21 @@ expect opened(file_with().replace(`"A"`, json.encode("A".repeat(33)))) fails :no
 expect opened(file_with().replace(`"A"`, `"  "`)).name == "Your Turn, My Turn"
 expect opened(file_with(patches: [each("", "[0,1000001]", "[0,0.5]")])) fails :not_a_trophy
 expect opened(file_with(each("", `"turns":0`, `"turns":-1,"thumps":-1`))) fails :no_turns
-expect opened(file_with(`"turns":2,"thumps":3`)).drawing.tally == Tally { turns: 2, thumps: 3 }
+
+expect opened(file_with(`"turns":2,"thumps":3`)).drawing.tally
+  == Tally { turns: 2, thumps: 3, extras: 1 }
+
 expect opened(file_with(`"turns":2,"thumps":2`)).drawing.tally == Tally { turns: 2, thumps: 2 }
 expect opened(file_with(`"turns":9223372036854775807`)) fails :odd_figures
 
 test "no figure may be negative, or large enough to overflow" {
   figure = each("thumps", "petals", "feathers", "roses", "best_rally")
   expect opened(file_with("\"turns\":1,\"{figure}\":{each(-1, Int.max_value())}")) fails
+}
+
+test "nor may the count of extra thumps" {
+  file = written(rose()).replace(`"extras":0`, "\"extras\":{each(-1, Int.max_value())}")
+  expect opened(file) fails :odd_figures
 }
 
 test "a file may have 45,000 points, and no more" {
