@@ -74,5 +74,6 @@ fn check(drawing: Leftovers) fails Refusal {
     if not 0 <= figure <= largest_figure { fail :odd_figures }
   }
 
+  if thumps > turns + extras { fail :odd_figures }
   if drawing.point_count() > most_points { fail :too_many_points }
 }
