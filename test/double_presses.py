@@ -78,7 +78,8 @@ def press(page, hand, spot, made_at, count=1):
     time.sleep(max(made_at - time.time(), 0))
     for method, details in hand([spot]):
         clicks = {"clickCount": count} if hand is mouse else {}
-        page.call(method, timestamp=made_at, **details, **clicks)
+        page.send(method, timestamp=made_at, **details, **clicks)
+    page.evaluate("new Promise(done => requestAnimationFrame(() => setTimeout(done)))")
 
 
 def state_after(page, route, label, hand, across, gap=None, slip=0):
@@ -118,6 +119,7 @@ for hand, width, most_slip in [(mouse, 1280, 4), (finger, 390, 15)]:
             spot, start = spot_on(page, "Play on", 0.5), time.time()
             press(page, finger, spot, start)
             press(page, finger, spot, start + 0.3)
-            assert dialogs(page) == 0 and page.score() == "1 – 1"
+            wait_until("the cabinet closes", lambda: dialogs(page) == 0)
+            assert page.score() == "1 – 1"
             press(page, finger, spot, start + 1.3)
             wait_until("the pestle lands", lambda: page.score() == "2 – 2")

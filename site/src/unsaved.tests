@@ -84,6 +84,10 @@ test "a trophy that comes on in a tab that couldn't save is saved, even with the
   expect not says_it_cannot_save(first) and color(second, -300.0, 38.0) == sobolo
   first.click("Cabinet")
   expect lists(first, ["Left on the bench 1 – 1", "Red 1 – 1"])
+
+  // From then on it takes the other tab's saves again.
+  ring_and_pause(second, 0.0)
+  expect score(first) == "2 – 2"
 }
 
 fn saved(tab: BrowserTab) -> Picture {
