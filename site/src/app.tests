@@ -1,6 +1,6 @@
 import test_tabs { BrowserTab, css, wait }
 import ./driver {
-  beat, bowl, color, fold, fufu, hold, is_covered, open_match, pixels, point, score, sobolo, tap,
+  beat, bowl, color, fold, fufu, hold, is_covered, open_match, point, score, sobolo, tap, touch,
 }
 
 with test_tabs
@@ -22,8 +22,8 @@ test "a dab travels with the hand, and is only thumped into a ring once the hand
 test "the pestle waits for a second finger too" {
   set_time_limit(120s)
   tab = open_match()
-  tab.finger_down(bowl(), pixels(tab, 0.0), pixels(tab, 0.0))
-  tab.finger_down(bowl(), pixels(tab, 300.0), pixels(tab, 0.0), finger: 2)
+  touch(tab, 0.0, 0.0)
+  touch(tab, 300.0, 0.0, finger: 2)
   tab.finger_up()
   wait(3s)
   expect color(tab, 0.0, 0.0) == sobolo and color(tab, 300.0, 0.0) == fufu
@@ -35,7 +35,7 @@ test "the pestle waits for a second finger too" {
 test "a touch that's interrupted isn't thumped, since the finger may still be there" {
   set_time_limit(120s)
   tab = open_match()
-  tab.finger_down(bowl(), pixels(tab, 0.0), pixels(tab, 0.0))
+  touch(tab, 0.0, 0.0)
   tab.cancel_touch()
   wait(2s)
   expect color(tab, 0.0, 0.0) == sobolo

@@ -1,7 +1,8 @@
 import test_tabs { BrowserTab, becomes_true, css, open_tab, role, wait }
 import ./driver {
-  beat, bring_on_from, choose, copy_of, point, survey, color, cross_section, fold, fufu, hold,
-  lists, offer, open_match, put_in, save_trophy, score, sobolo, status, tap, three_rings,
+  beat, bring_on_from, choose, color, copy_of, cross_section, fold, fufu, hold, lists, offer,
+  open_match, open_other_browser, point, press_y, put_in, save_trophy, score, sobolo, status,
+  survey, tap, three_rings,
 }
 import ./rules/trophy_file { file_with }
 
@@ -317,8 +318,7 @@ test "case 7: a copy is carried to another browser, with its own name, date and 
   tab.close()
   wait(48h)
 
-  other = open_tab("/", browser: "other")
-  other.set_frame_rate(20)
+  other = open_other_browser()
   other.click("Cabinet")
   expect choose(other, "rose", file) == "“Rose” is in the cabinet. Ayekoo!"
   expect other.texts(css("time")) == ["Mar 1, 2027"] and score(other) == "0 – 0"
@@ -336,22 +336,19 @@ test "a drawing with Yaw ahead is carried to another browser, and comes on with 
   set_time_limit(120s)
   tab = open_match()
   tap(tab, 0.0, 0.0)
-  tab.press("y")
-  wait(600ms)
+  press_y(tab)
   _ = put_in(tab, "Wide")
   tab.click("Cabinet")
   file = copy_of(tab, 1)
   tab.close()
 
-  other = open_tab("/", browser: "other")
-  other.set_frame_rate(20)
+  other = open_other_browser()
   tap(other, 250.0, 0.0)
   other.click("Cabinet")
   expect choose(other, "wide", file) == "“Wide” is in the cabinet. Ayekoo!"
   expect lists(other, ["Wide 1 – 2"])
   bring_on_from(other, 1)
-  other.press("y")
-  wait(600ms)
+  press_y(other)
   expect score(other) == "1 – 2" and other.is_disabled("One more, Yaw")
   other.click("Undo")
   expect score(other) == "1 – 1" and other.is_enabled("One more, Yaw")

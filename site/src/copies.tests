@@ -1,6 +1,9 @@
 // A copy's score has to be one that a match could have, and every real copy has to open.
 import test_tabs { BrowserTab, open_tab, wait }
-import ./driver { bring_on_from, choose, copy_of, lists, open_match, put_in, score, tap }
+import ./driver {
+  bring_on_from, choose, copy_of, lists, one_more, open_match, open_other_browser, put_in, score,
+  sobolo, tap,
+}
 
 with test_tabs
 
@@ -19,15 +22,9 @@ fn with_thumps(file: Str, real: Int, edited: Int) -> Text {
 }
 
 fn empty_cabinet() -> BrowserTab {
-  tab = open_tab("/", browser: "other")
-  tab.set_frame_rate(20)
+  tab = open_other_browser()
   tab.click("Cabinet")
   tab
-}
-
-fn one_more(tab: BrowserTab) {
-  tab.click("One more, Yaw")
-  wait(600ms)
 }
 
 test "a copy with more thumps than its turns and extra thumps is refused" {

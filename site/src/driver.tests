@@ -20,22 +20,47 @@ pub fn open_match() -> BrowserTab {
   tab
 }
 
+// This browser shares no storage with the tabs that open_match opens.
+pub fn open_other_browser() -> BrowserTab {
+  tab = open_tab("/", browser: "other")
+  tab.set_frame_rate(20)
+  tab
+}
+
 // Opens the page as it is after a visit that left this picture.
 pub fn resume_match(picture: Picture) -> BrowserTab {
   tab = open_tab("/")
-  tab.store(:unsent, "leftovers", json.encode(Leftovers(picture)))
+  save_elsewhere(tab, picture)
   tab.reload()
   tab.set_frame_rate(20)
   wait(200ms)
   tab
 }
 
-pub fn saved_points(tab: BrowserTab) -> Int {
-  text = tab.stored(:unsent, "leftovers") else panic("the drawing has been saved")
-  point_count(json.decode<Leftovers>(text).picture().dough)
+// Stores a picture as another tab's save does. A tab that's frozen or busy doesn't hear of that.
+pub fn save_elsewhere(tab: BrowserTab, picture: Picture, is_heard: Bool = true) {
+  tab.store(:unsent, "leftovers", json.encode(Leftovers(picture)), is_heard: is_heard)
 }
 
-pub fn score(tab: BrowserTab) -> Text { tab.texts(css(".score b")).join(" ") }
+pub fn saved_picture(tab: BrowserTab) -> Picture? {
+  json.decode<Leftovers>(try tab.stored(:unsent, "leftovers")).picture()
+}
+
+pub fn saved_points(tab: BrowserTab) -> Int {
+  picture = saved_picture(tab) else panic("the drawing has been saved")
+  point_count(picture.dough)
+}
+
+// The words on a part of the page, in lower case, since its style may put them in capitals.
+pub fn shown(tab: BrowserTab, selector: Str) -> Text {
+  tab.texts(css(selector)).join(" ").lower_ascii()
+}
+
+pub fn score(tab: BrowserTab) -> Text { shown(tab, ".score b") }
+
+pub fn rally(tab: BrowserTab) -> Text { shown(tab, ".rally") }
+
+pub fn caption(tab: BrowserTab) -> Text { shown(tab, ".caption strong") }
 
 // Converts a distance from the middle of the mortar to pixels from the stage's edge.
 pub fn pixels(tab: BrowserTab, units: F64) -> F64 {
@@ -51,6 +76,10 @@ pub fn hold(tab: BrowserTab, x: F64, y: F64) {
   tab.pointer_down()
 }
 
+pub fn touch(tab: BrowserTab, x: F64, y: F64, finger: Int = 1) {
+  tab.finger_down(bowl(), pixels(tab, x), pixels(tab, y), finger: finger)
+}
+
 // Folds, lets go and waits for the thump to finish spreading.
 pub fn fold(tab: BrowserTab, x: F64, y: F64, to_x: F64, to_y: F64) {
   hold(tab, x, y)
@@ -60,6 +89,17 @@ pub fn fold(tab: BrowserTab, x: F64, y: F64, to_x: F64, to_y: F64) {
 }
 
 pub fn tap(tab: BrowserTab, x: F64, y: F64) { fold(tab, x, y, x, y) }
+
+// These two ask for one more, and wait for the thump to finish spreading.
+pub fn one_more(tab: BrowserTab) {
+  tab.click("One more, Yaw")
+  wait(600ms)
+}
+
+pub fn press_y(tab: BrowserTab) {
+  tab.press("y")
+  wait(600ms)
+}
 
 // Taps wherever the mouse is, and waits until the next tap is due.
 pub fn beat(tab: BrowserTab, held: Duration, apart: Duration) {

@@ -1,7 +1,8 @@
 // Asking Yaw for one more, from the page.
 import test_tabs { BrowserTab, css, wait }
 import ./driver {
-  beat, bowl, color, fold, fufu, open_match, pixels, point, score, sobolo, survey, tap,
+  beat, color, fold, fufu, one_more, open_match, point, press_y, rally, score, sobolo, survey, tap,
+  touch,
 }
 import ./rules/point as place { Point }
 import ./rules/samples { spots_within }
@@ -9,19 +10,6 @@ import ./rules/samples { spots_within }
 with test_tabs
 
 const button = "One more, Yaw"
-
-// Each of these waits for the thump to finish spreading.
-fn ask(tab: BrowserTab) {
-  tab.click(button)
-  wait(600ms)
-}
-
-fn press_y(tab: BrowserTab) {
-  tab.press("y")
-  wait(600ms)
-}
-
-fn rally(tab: BrowserTab) -> Text { tab.texts(css(".rally")).join(" ").lower_ascii() }
 
 // The plain fufu within a spoon's ring, in samples of about 20 square units.
 fn hole(tab: BrowserTab, x: F64, y: F64) -> Int {
@@ -66,7 +54,7 @@ test "one more opens a ring as a tap of water would, and counts for Yaw and the 
   expect (F64(hole(tab, 0.0, 0.0)) / F64(narrow)).is_near(2.0, 0.2)
   asked = (survey(tab), line_through(tab, 0.0, 0.0))
   wait(5s)
-  ask(tab)
+  one_more(tab)
   expect score(tab) == "1 – 3" and rally(tab) == "1 rally best 2"
   ring_and_water(tab, "Spoon", 0.0, 0.0)
   expect (survey(tab), line_through(tab, 0.0, 0.0)) == asked
@@ -92,13 +80,13 @@ test "one more lands where a tuck ended, and adds nothing to the playbook" {
   tab = open_match()
   fold(tab, 0.0, 0.0, 100.0, 0.0)
   expect color(tab, 100.0, each(-30.0, 30.0)) == sobolo
-  ask(tab)
+  one_more(tab)
   expect is_widened(tab, 100.0, 0.0) and color(tab, 100.0, -30.0) == fufu
   expect score(tab) == "1 – 2" and tab.is_visible("1 petal")
   tab.click("Fresh mound")
   point(tab, 0.0, 0.0)
   for _ in 0..5 { beat(tab, 100ms, 400ms) }
-  ask(tab)
+  one_more(tab)
   expect score(tab) == "5 – 6" and tab.is_visible("1 rose") and tab.is_visible("0 petals")
 }
 
@@ -108,7 +96,7 @@ test "one more is a step of its own, and follows the latest turn that still stan
   tap(tab, -250.0, 0.0)
   tap(tab, 250.0, 0.0)
   rings = survey(tab)
-  ask(tab)
+  one_more(tab)
   wider = survey(tab)
   expect score(tab) == "2 – 3" and is_widened(tab, 250.0, 0.0) and not is_widened(tab, -250.0, 0.0)
   tab.click("Undo")
@@ -167,7 +155,7 @@ test "one more is saved and reaches another tab, where there's no latest turn" {
 
   // The ring has been saved already, so the thump has to call for a save of its own.
   wait(1s)
-  ask(tab)
+  one_more(tab)
   wait(1s)
   expect tab.is_enabled(button)
   late = open_match()
@@ -178,7 +166,7 @@ test "one more is saved and reaches another tab, where there's no latest turn" {
   }
 
   tap(tab, 250.0, 0.0)
-  ask(tab)
+  one_more(tab)
   expect is_widened(tab, 250.0, 0.0) and score(tab) == "2 – 4"
 }
 
@@ -195,7 +183,7 @@ test "on a phone, a fresh mound has no latest turn, and Undo brings it back" {
   tab.click("Fresh mound")
   expect tab.is_disabled(button)
   tab.click("Undo")
-  ask(tab)
+  one_more(tab)
   expect is_widened(tab, 0.0, 0.0) and score(tab) == "1 – 2"
 }
 
@@ -220,7 +208,7 @@ test "Y does nothing over a hand, or after a touch is interrupted until the next
   set_time_limit(120s)
   tab = open_match()
   tap(tab, -250.0, 0.0)
-  tab.finger_down(bowl(), pixels(tab, 0.0), pixels(tab, 0.0))
+  touch(tab, 0.0, 0.0)
   press_y(tab)
   expect tab.is_disabled(button) and score(tab) == "2 – 1"
   tab.cancel_touch()

@@ -3,8 +3,8 @@ import math { tau }
 import random
 import test_tabs { BrowserTab, becomes_true, css, open_blank_tab, role, wait }
 import ./driver {
-  color, fold, fufu, hold, lists, open_match, point, resume_match, save_trophy, saved_points, score,
-  shade_gap, sobolo, survey, tap,
+  color, fold, fufu, hold, lists, open_match, point, resume_match, save_elsewhere, save_trophy,
+  saved_picture, saved_points, score, shade_gap, sobolo, survey, tap, three_rings,
 }
 import ./rules/gestures { busy_picture }
 import ./rules/leftovers { Leftovers }
@@ -127,8 +127,7 @@ test "at a pause, the drawing is put where a crash can't take it back" {
   tab = open_match()
   tap(tab, 0.0, 0.0)
   wait(1s)
-  expect tab.stored(:unsent, "leftovers") is some(text)
-    and json.decode<Leftovers>(text).picture().tally.thumps == 1
+  expect saved_picture(tab)?.tally.thumps == 1
 }
 
 test "a drawing that an earlier version saved is taken up, and stays cleared until an undo" {
@@ -174,7 +173,7 @@ test "a rally that never paused is still there after a reload" {
 
   tab.reload()
   wait(200ms)
-  expect tab.texts(css(".score b")) == ["12 – 12"]
+  expect score(tab) == "12 – 12"
   expect color(tab, -300.0, -162.0) == sobolo and color(tab, 300.0, 238.0) == sobolo
 }
 
@@ -195,19 +194,19 @@ test "a reload keeps a fold that the hand is still making" {
   point(tab, 100.0, 0.0)
   tab.reload()
   wait(1s)
-  expect color(tab, 100.0, 0.0) == sobolo and tab.texts(css(".score b")) == ["1 – 0"]
+  expect color(tab, 100.0, 0.0) == sobolo and score(tab) == "1 – 0"
 }
 
 test "an undo, a redo or a fresh mound is kept, even just before a reload" {
   set_time_limit(120s)
-  (button, score) = each(("Undo", "1 – 1"), ("Redo", "3 – 3"), ("Fresh mound", "0 – 0"))
+  (button, kept) = each(("Undo", "1 – 1"), ("Redo", "3 – 3"), ("Fresh mound", "0 – 0"))
   tab = open_match()
   for x in [-200.0, 0.0, 200.0] { tap(tab, x, 0.0) }
   tab.click("Undo")
   wait(1s)
   tab.click(button)
   tab.reload()
-  expect tab.texts(css(".score b")) == [score]
+  expect score(tab) == kept
 }
 
 test "a cleared drawing outlasts any number of reloads, and Undo brings it back for good" {
@@ -233,7 +232,7 @@ test "a cleared drawing outlasts any number of reloads, and Undo brings it back 
 test "the drawing that was cleared last is the one that's kept, and Redo clears it again" {
   set_time_limit(120s)
   tab = open_match()
-  for x in [-300.0, 0.0, 300.0] { tap(tab, x, 0.0) }
+  three_rings(tab)
   tab.click("Fresh mound")
   fold(tab, 0.0, 0.0, 100.0, 0.0)
   for button in ["Fresh mound", "Redo"] {
@@ -338,7 +337,7 @@ test "a tab that slept through another's save catches up when it wakes" {
   set_time_limit(120s)
   tab = open_match()
   tab.hide()
-  tab.store(:unsent, "leftovers", json.encode(Leftovers(SetPiece.rose.picture())), is_heard: false)
+  save_elsewhere(tab, SetPiece.rose.picture(), is_heard: false)
   tab.show()
   wait(200ms)
   expect tab.is_visible("1 rose")
@@ -348,15 +347,15 @@ test "a drawing that arrives in the middle of a fold isn't thumped, and undo bri
   set_time_limit(120s)
   tab = open_match()
   hold(tab, 300.0, 0.0)
-  tab.store(:unsent, "leftovers", json.encode(Leftovers(SetPiece.rose.picture())))
+  save_elsewhere(tab, SetPiece.rose.picture())
   wait(200ms)
   expect tab.is_visible("Substitution") and tab.is_visible("I'll wait")
   tab.pointer_up()
   wait(1s)
-  expect tab.texts(css(".score b")) == ["6 – 6"] and color(tab, 300.0, 0.0) == fufu
+  expect score(tab) == "6 – 6" and color(tab, 300.0, 0.0) == fufu
   tab.click("Undo")
   wait(200ms)
-  expect tab.texts(css(".score b")) == ["1 – 0"] and color(tab, 300.0, 0.0) == sobolo
+  expect score(tab) == "1 – 0" and color(tab, 300.0, 0.0) == sobolo
   tab.click("Redo")
   expect tab.is_visible("1 rose") and tab.is_visible("Decision overturned")
 }
@@ -410,7 +409,7 @@ test "a drawing that couldn't be saved isn't replaced by the older one that coul
   tab.hide()
   tab.show()
   wait(200ms)
-  expect tab.texts(css(".score b")) == ["2 – 2"]
+  expect score(tab) == "2 – 2"
 }
 
 test "a drawing that couldn't be saved is kept on leaving, if there's room by then" {
@@ -462,7 +461,7 @@ test "a drawing near the limit on points looks the same after a reload" {
   tab.reload()
   wait(200ms)
   turns = picture.tally.turns + 1
-  expect saved_points(tab) > 42_000 and tab.texts(css(".score b")) == ["{turns} – {turns}"]
+  expect saved_points(tab) > 42_000 and score(tab) == "{turns} – {turns}"
 
   // Places are rounded as they're saved, which can change the shade of a pixel that's on an edge.
   for i, pixel in survey(tab) { expect shade_gap(pixel, before[i]) <= 4 }

@@ -3,8 +3,8 @@ import json
 import random
 import test_tabs { BrowserTab, role, wait }
 import ./driver {
-  bring_on_from, color, copy_of, fufu, kontomire, lists, open_match, put_in, score, shelves, sobolo,
-  tap,
+  bring_on_from, color, copy_of, fufu, kontomire, lists, open_match, put_in, save_elsewhere,
+  saved_picture, score, shelves, sobolo, tap,
 }
 import ./rules/leftovers { Leftovers }
 import ./rules/picture { Picture }
@@ -90,9 +90,7 @@ test "a trophy that comes on in a tab that couldn't save is saved, even with the
   expect score(first) == "2 – 2"
 }
 
-fn saved(tab: BrowserTab) -> Picture {
-  json.decode<Leftovers>(tab.stored(:unsent, "leftovers") else return Picture {}).picture()
-}
+fn saved(tab: BrowserTab) -> Picture { saved_picture(tab) else Picture {} }
 
 fn has_ring(picture: Picture, at: Point) -> Bool {
   picture.dough.dye_at(Point(at.x, at.y + 38.0)) is not none
@@ -103,7 +101,7 @@ fn save_unheard(tab: BrowserTab, at: Point) {
   var picture = saved(tab)
   picture.begin(Turn(Dab { dye: :pepper }, at))
   picture.thump(1)
-  tab.store(:unsent, "leftovers", json.encode(Leftovers(picture)), is_heard: false)
+  save_elsewhere(tab, picture, is_heard: false)
 }
 
 fn trophies(tab: BrowserTab) -> List<Picture> {

@@ -1,26 +1,22 @@
 import test_tabs { BrowserTab, css, wait }
-import ../driver { color, fold, fufu, hold, open_match, sobolo, tap }
+import ../driver { caption, color, fold, fufu, hold, open_match, rally, shown, sobolo, tap }
 
 with test_tabs
-
-fn shown(tab: BrowserTab, selector: Str) -> Text {
-  tab.texts(css(selector)).join(" ").lower_ascii()
-}
 
 test "the score and the rally follow play, a rest and an undo" {
   set_time_limit(120s)
   tab = open_match()
   expect tab.count(css(".kickoff")) == 1 and shown(tab, ".whose-turn") == "your turn"
   for _ in 0..4 { tap(tab, 0.0, 0.0) }
-  expect shown(tab, ".rally") == "4 rally best 4" and tab.count(css(".kickoff")) == 0
+  expect rally(tab) == "4 rally best 4" and tab.count(css(".kickoff")) == 0
   wait(4s)
-  expect shown(tab, ".rally") == "0 rally best 4" and shown(tab, ".caption strong") == "water break"
+  expect rally(tab) == "0 rally best 4" and caption(tab) == "water break"
   hold(tab, 0.0, 0.0)
   expect shown(tab, ".score") == "you 5 – 4 yaw" and shown(tab, ".whose-turn") == "i'll wait"
   tab.pointer_up()
   expect shown(tab, ".whose-turn") == "my turn"
   wait(600ms)
-  expect shown(tab, ".rally") == "1 rally best 4" and shown(tab, ".feed") == "live"
+  expect rally(tab) == "1 rally best 4" and shown(tab, ".feed") == "live"
   tab.click("Undo")
   expect shown(tab, ".score") == "you 4 – 4 yaw" and shown(tab, ".feed") == "replay"
 }
@@ -29,18 +25,18 @@ test "captions name each shape, and go away again" {
   set_time_limit(120s)
   tab = open_match()
   tap(tab, 0.0, 300.0)
-  expect shown(tab, ".caption strong") == "and we're off"
+  expect caption(tab) == "and we're off"
   wait(4s)
   expect tab.count(css(".caption")) == 0
   fold(tab, 0.0, 0.0, 100.0, 0.0)
-  expect shown(tab, ".caption strong") == "petal"
+  expect caption(tab) == "petal"
   fold(tab, -300.0, 0.0, 100.0, 0.0)
-  expect shown(tab, ".caption strong") == "feather"
+  expect caption(tab) == "feather"
   wait(2s)
   for _ in 0..3 { tap(tab, 0.0, -200.0) }
-  expect shown(tab, ".caption strong") == "in rhythm"
+  expect caption(tab) == "in rhythm"
   for _ in 0..4 { tap(tab, 0.0, -200.0) }
-  expect shown(tab, ".caption strong") == "full bloom"
+  expect caption(tab) == "full bloom"
 }
 
 test "a hand that darts back in is saved, and then waited for" {
@@ -49,9 +45,9 @@ test "a hand that darts back in is saved, and then waited for" {
   hold(tab, -200.0, 0.0)
   tab.pointer_up()
   hold(tab, 200.0, 0.0)
-  expect shown(tab, ".caption strong") == "what a save"
+  expect caption(tab) == "what a save"
   wait(5s)
-  expect shown(tab, ".caption strong") == "no hurry" and shown(tab, ".score") == "you 2 – 0 yaw"
+  expect caption(tab) == "no hurry" and shown(tab, ".score") == "you 2 – 0 yaw"
   tab.pointer_up()
   wait(1s)
   expect color(tab, -200.0, 0.0) == sobolo and color(tab, 200.0, 0.0) == fufu

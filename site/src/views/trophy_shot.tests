@@ -1,15 +1,13 @@
-import json
 import random
 import test_tabs { BrowserTab, TestColor, becomes_true, css, wait }
 import ../driver {
   bring_on_from, copy_of, fold, fufu, hold, lists, offer, open_match, put_in, resume_match,
-  save_trophy, shade_gap, status, tap,
+  save_elsewhere, save_trophy, shade_gap, status, tap,
 }
 import ../rules/gestures { busy_picture }
 import ../rules/point { Point, middle }
 import ../rules/samples { is_solid, spots_within }
 import ../rules/dye { Dye }
-import ../rules/leftovers { Leftovers }
 import ../rules/picture { Picture }
 import ../rules/trophy_file
 import ../rules/turn { Dab, Turn }
@@ -166,7 +164,7 @@ test "whatever comes on, the mound's shot shows it, and a trophy's shot stays" {
   tab.click("Trophy shot")
   for _ in 0..8 {
     picture = some_rings(edit rng)
-    tab.store(:unsent, "leftovers", json.encode(Leftovers(picture)))
+    save_elsewhere(tab, picture)
     wait(100ms)
     expect is_on_cup(tab, picture)
   }
@@ -179,7 +177,7 @@ test "whatever comes on, the mound's shot shows it, and a trophy's shot stays" {
   offer(tab, 1, "Trophy shot")
   expect becomes_true(10s, () => tab.count(css("#trophy")) == 1)
   for _ in 0..3 {
-    tab.store(:unsent, "leftovers", json.encode(Leftovers(some_rings(edit rng))))
+    save_elsewhere(tab, some_rings(edit rng))
     wait(100ms)
     expect is_on_cup(tab, picture)
   }
