@@ -1,4 +1,4 @@
-import test_tabs { BrowserTab, becomes_true, css, open_tab, role, wait }
+import test_tabs { BrowserTab, becomes_true, css, wait }
 import ./driver {
   beat, bring_on_from, choose, color, copy_of, cross_section, fold, fufu, hold, lists, offer,
   open_match, open_other_browser, point, press_y, put_in, save_trophy, score, sobolo, status,

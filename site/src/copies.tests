@@ -1,5 +1,5 @@
 // A copy's score has to be one that a match could have, and every real copy has to open.
-import test_tabs { BrowserTab, open_tab, wait }
+import test_tabs { BrowserTab }
 import ./driver {
   bring_on_from, choose, copy_of, lists, one_more, open_match, open_other_browser, put_in, score,
   sobolo, tap,

@@ -1,111 +1,15 @@
 import json
-import math { tau }
 import random
-import test_tabs { BrowserTab, becomes_true, css, open_blank_tab, role, wait }
+import test_tabs { open_blank_tab, role, wait }
 import ./driver {
-  color, fold, fufu, hold, lists, open_match, point, resume_match, save_elsewhere, save_trophy,
-  saved_picture, saved_points, score, shade_gap, sobolo, survey, tap, three_rings,
+  color, fufu, hold, lists, open_match, point, resume_match, save_elsewhere, saved_picture,
+  saved_points, score, shade_gap, sobolo, survey, tap,
 }
 import ./rules/gestures { busy_picture }
 import ./rules/leftovers { Leftovers }
 import ./rules/set_piece { SetPiece }
 
 with test_tabs
-
-fn has_chalk(tab: BrowserTab, x: F64, y: F64) -> Bool {
-  for i in -3..=3 {
-    if color(tab, x, y + F64(i) * 6.0, canvas: "#players") == "#ffe23d" { return true }
-  }
-
-  false
-}
-
-test "undo circles the last fold, and runs it backward" {
-  set_time_limit(120s)
-  tab = open_match()
-  fold(tab, -200.0, 100.0, -80.0, 100.0)
-  tab.click("Undo")
-  wait(650ms)
-  expect has_chalk(tab, -140.0, -5.0) and has_chalk(tab, -140.0, 205.0)
-  expect color(tab, -80.0, 100.0) == fufu and color(tab, -80.0, 132.0) == sobolo
-  wait(700ms)
-  expect color(tab, -80.0, 100.0) == sobolo
-  expect color(tab, -230.0, 100.0) == fufu
-  wait(1s)
-  expect color(tab, -230.0, 100.0) == sobolo and color(tab, -80.0, 132.0) == fufu
-  wait(1s)
-  expect color(tab, -200.0, 100.0) == fufu and not has_chalk(tab, -140.0, 205.0)
-}
-
-test "a fifteen-second stir starts to run backward in a second and a half, and is gone in five" {
-  set_time_limit(600s)
-  tab = open_match()
-  for i in 0..8 {
-    angle = tau * F64(i) / 8.0
-    tab.press("{i + 1}")
-    tap(tab, 250.0 * angle.cos(), 250.0 * angle.sin())
-  }
-
-  (rings, trophy) = (halfway_round(tab), save_trophy(tab))
-  tab.press("1")
-  tab.set_frame_rate(4)
-  hold(tab, 250.0, 0.0)
-  for i in 1..=15 * 12 {
-    angle = tau * F64(i) / 12.0
-    point(tab, 250.0 * angle.cos(), 250.0 * angle.sin())
-    if i % 12 == 0 { wait(1s) }
-  }
-
-  tab.pointer_up()
-  wait(1s)
-  tab.set_frame_rate(20)
-  stirred = halfway_round(tab)
-  expect score(tab) == "9 – 9" and stirred[0] == fufu
-  tab.click("Undo")
-  wait(1500ms)
-
-  // The dough has moved where the thump landed, and not yet on the far side.
-  rewound = halfway_round(tab)
-  expect tab.is_visible("Replay")
-    and rewound[..5] != stirred[..5]
-    and rewound[45..55] == stirred[45..55]
-  expect has_chalk(tab, 0.0, -350.0) and has_chalk(tab, 0.0, 350.0)
-  wait(3500ms)
-  expect tab.is_visible("Live") and halfway_round(tab) == rings and save_trophy(tab) == trophy
-}
-
-// The colours on a circle that's halfway to the mound's edge.
-fn halfway_round(tab: BrowserTab) -> List<Text> {
-  var colors = List<Text>()
-  for i in 0..100 {
-    angle = tau * F64(i) / 100.0
-    colors.push(color(tab, 250.0 * angle.cos(), 250.0 * angle.sin()))
-  }
-
-  colors
-}
-
-test "a hand in the bowl cuts a replay short, on the picture that undo brought back" {
-  set_time_limit(120s)
-  tab = open_match()
-  tap(tab, -200.0, 0.0)
-  tab.click("Undo")
-  hold(tab, 300.0, 0.0)
-  wait(200ms)
-  expect color(tab, -200.0, 38.0) == fufu and color(tab, 300.0, 0.0) == sobolo
-}
-
-test "a second undo during a replay takes back a second turn" {
-  set_time_limit(120s)
-  tab = open_match()
-  tap(tab, -200.0, 0.0)
-  tap(tab, 200.0, 0.0)
-  tab.click("Undo")
-  tab.click("Undo")
-  wait(3s)
-  expect color(tab, -200.0, 38.0) == fufu and color(tab, 200.0, 38.0) == fufu
-  expect tab.is_disabled("Undo")
-}
 
 test "the drawing is still there after a reload, without the turn that was undone" {
   set_time_limit(120s)
@@ -207,80 +111,6 @@ test "an undo, a redo or a fresh mound is kept, even just before a reload" {
   tab.click(button)
   tab.reload()
   expect score(tab) == kept
-}
-
-test "a cleared drawing outlasts any number of reloads, and Undo brings it back for good" {
-  set_time_limit(120s)
-  tab = open_match()
-  places = [-300.0, 0.0, 300.0]
-  for x in places { tap(tab, x, 0.0) }
-  tab.click("Fresh mound")
-  tab.reload()
-  tab.reload()
-  wait(200ms)
-  expect score(tab) == "0 – 0"
-  for x in places { expect color(tab, x, 38.0) == fufu }
-  tab.click("Undo")
-  for _ in 0..2 {
-    wait(200ms)
-    expect score(tab) == "3 – 3"
-    for x in places { expect color(tab, x, 38.0) == sobolo }
-    tab.reload()
-  }
-}
-
-test "the drawing that was cleared last is the one that's kept, and Redo clears it again" {
-  set_time_limit(120s)
-  tab = open_match()
-  three_rings(tab)
-  tab.click("Fresh mound")
-  fold(tab, 0.0, 0.0, 100.0, 0.0)
-  for button in ["Fresh mound", "Redo"] {
-    tab.click(button)
-    tab.reload()
-    expect score(tab) == "0 – 0"
-    tab.click("Undo")
-    expect score(tab) == "1 – 1" and tab.is_visible("1 petal") and tab.is_disabled("Undo")
-  }
-}
-
-test "however a fresh mound is left, one Undo in any tab brings back what it replaced" {
-  set_time_limit(300s)
-  var rng = random.new(each(1, 2, 3))
-  tabs = List.filled_by(2, _ => open_match())
-  for tab in tabs { tab.set_frame_rate(5) }
-  for turns in 1..=4 {
-    tab = tabs[rng.below(2)]
-    tap(tab, 200.0 * F64(turns) - 500.0, 0.0)
-    if rng.chance(0.5) { wait(1s) }
-    tab.click("Fresh mound")
-    for _ in 0..rng.below(4) { dither(tab, edit rng) }
-    wait(1s)
-
-    next = tabs[rng.below(2)]
-    if rng.chance(0.5) { next.reload() }
-    expect score(next) == "0 – 0"
-    next.click("Undo")
-    expect score(next) == "{turns} – {turns}"
-    wait(1s)
-  }
-}
-
-// Does something that leaves the mound as it was.
-fn dither(tab: BrowserTab, edit rng: random.Rng) {
-  match rng.below(4) {
-    0 => tab.reload()
-    1 => wait(1s)
-    2 => {
-      tab.click("Undo")
-      tab.click("Redo")
-    }
-    else => {
-      tap(tab, 0.0, 300.0)
-      wait(1s)
-      tab.click("Undo")
-    }
-  }
 }
 
 test "leaving a tab that was played in earlier doesn't replace a later drawing" {

@@ -1,4 +1,4 @@
-import test_tabs { BrowserTab, css, wait }
+import test_tabs { css, wait }
 import ../driver { caption, color, fold, fufu, hold, open_match, rally, shown, sobolo, tap }
 
 with test_tabs
