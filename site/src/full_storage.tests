@@ -1,14 +1,15 @@
-// A tab whose save has failed, and the drawings that other tabs save meanwhile.
+// A tab that can't save its drawing, and the drawings that other tabs save meanwhile.
 import json
 import random
 import test_tabs { BrowserTab, role, wait }
 import ./driver {
-  bring_on_from, color, copy_of, fufu, kontomire, lists, open_match, put_in, save_elsewhere,
-  saved_picture, score, shelves, sobolo, tap,
+  bring_on_from, color, copy_of, fufu, kontomire, lists, open_match, put_in, resume_match,
+  save_elsewhere, saved_picture, score, shelves, sobolo, tap,
 }
 import ./rules/leftovers { Leftovers }
 import ./rules/picture { Picture }
 import ./rules/point { Point, middle }
+import ./rules/set_piece { SetPiece }
 import ./rules/trophy_file
 import ./rules/turn { Dab, Turn }
 
@@ -21,6 +22,88 @@ fn ring_and_pause(tab: BrowserTab, x: F64) {
 
 fn says_it_cannot_save(tab: BrowserTab) -> Bool {
   tab.texts(role(:alert)).any(words => words.contains("couldn't be saved"))
+}
+
+test "when storage is full, the page says so, plays on, and leaves the last drawing that fitted" {
+  set_time_limit(120s)
+  tab = open_match()
+  tap(tab, -200.0, 0.0)
+  wait(1s)
+  fitted = tab.stored(:unsent, "leftovers")
+  expect fitted is not none and tab.texts(role(:alert)).is_empty()
+  tab.set_storage_full(true)
+  tap(tab, 0.0, 0.0)
+  wait(1s)
+  expect says_it_cannot_save(tab)
+  expect color(tab, 0.0, 38.0) == sobolo and tab.stored(:unsent, "leftovers") == fitted
+
+  tab.set_storage_full(false)
+  tap(tab, 200.0, 0.0)
+  wait(1s)
+  expect tab.texts(role(:alert)).is_empty()
+  tab.reload()
+  wait(200ms)
+  for x in [-200.0, 0.0, 200.0] { expect color(tab, x, 38.0) == sobolo }
+}
+
+test "a fresh mound that can't be saved leaves the saved drawing as it was" {
+  set_time_limit(120s)
+  tab = resume_match(SetPiece.rose.picture())
+  tab.set_storage_full(true)
+  tab.click("Fresh mound")
+  tab.reload()
+  expect tab.is_visible("1 rose")
+}
+
+test "a drawing that couldn't be saved isn't replaced by the older one that could" {
+  set_time_limit(120s)
+  tab = open_match()
+  tap(tab, -200.0, 0.0)
+  wait(1s)
+  tab.set_storage_full(true)
+  tap(tab, 200.0, 0.0)
+  tab.hide()
+  tab.show()
+  wait(200ms)
+  expect score(tab) == "2 – 2"
+}
+
+test "a drawing that couldn't be saved is kept on leaving, if there's room by then" {
+  set_time_limit(120s)
+  tab = open_match()
+  tab.set_storage_full(true)
+  tap(tab, 0.0, 0.0)
+  wait(1s)
+  tab.set_storage_full(false)
+  match each(0..3) {
+    0 => tab.reload()
+    1 => tab.hide()
+    else => tab.close()
+  }
+
+  expect color(open_match(), 0.0, 38.0) == sobolo
+}
+
+test "trying a save again only replaces another tab's drawing after a turn, and benches it first" {
+  set_time_limit(120s)
+  tab = open_match()
+  tab.set_storage_full(true)
+  tap(tab, 0.0, 0.0)
+  wait(1s)
+  tab.hide()
+  tab.set_storage_full(false)
+  newer = json.encode(Leftovers(SetPiece.rose.picture()))
+  tab.store(:unsent, "leftovers", newer, is_heard: each(true, false))
+  tab.show()
+  wait(1s)
+  expect tab.stored(:unsent, "leftovers") == newer
+  expect score(tab) == "1 – 1" and says_it_cannot_save(tab)
+  tap(tab, 200.0, 0.0)
+  wait(1s)
+  tab.click("Cabinet")
+  expect lists(tab, ["Left on the bench 6 – 6"]) and tab.texts(role(:alert)).is_empty()
+  tab.reload()
+  expect score(tab) == "2 – 2"
 }
 
 // The first tab has a Sobolo ring that it couldn't save. The second has saved a Kontomire ring.
