@@ -1,10 +1,9 @@
+// Putting trophies in, renaming them and removing them. See also bring_on.tests and copies.tests.
 import test_tabs { BrowserTab, becomes_true, css, wait }
 import ./driver {
-  beat, bring_on_from, choose, color, copy_of, cross_section, fold, fufu, hold, lists, offer,
-  open_match, open_other_browser, point, press_y, put_in, save_trophy, score, sobolo, status,
-  survey, tap, three_rings,
+  bring_on_from, color, fold, fufu, lists, offer, open_match, put_in, save_trophy, score, sobolo,
+  status, tap, three_rings,
 }
-import ./rules/trophy_file { file_with }
 
 with test_tabs
 
@@ -37,124 +36,6 @@ test "a trophy isn't said to be in until it's stored" {
   expect put_in(tab, "A") == "“A” is in the cabinet. Ayekoo!"
 }
 
-fn has_three_rings(tab: BrowserTab) -> Bool {
-  for x in [-300.0, 0.0, 300.0] {
-    if color(tab, x, 38.0) != sobolo { return false }
-  }
-
-  true
-}
-
-test "case 2: a trophy comes on with its figures, and the mound is benched just once" {
-  set_time_limit(300s)
-  tab = open_match()
-  three_rings(tab)
-  _ = put_in(tab, "Three rings")
-  tab.click("Fresh mound")
-  fold(tab, -50.0, 0.0, 50.0, 0.0)
-  petal = cross_section(tab)
-  expect tab.is_visible("1 petal") and tab.texts(css(".rally b")) == ["1"]
-
-  tab.click("Cabinet")
-  bring_on_from(tab, 1)
-  expect has_three_rings(tab) and score(tab) == "3 – 3" and tab.is_visible("Substitution")
-  expect tab.texts(css(".rally b")) == ["0"] and tab.is_visible("0 petals")
-  tab.click("Undo")
-  wait(100ms)
-  expect cross_section(tab) == petal and score(tab) == "1 – 1"
-
-  both: List<Text> = ["Left on the bench 1 – 1", "Three rings 3 – 3"]
-  tab.click("Cabinet")
-  expect lists(tab, both)
-  bring_on_from(tab, 2)
-  tab.reload()
-  wait(200ms)
-  expect has_three_rings(tab)
-  tab.click("Cabinet")
-  expect lists(tab, both)
-  bring_on_from(tab, 1)
-  expect score(tab) == "1 – 1" and tab.is_visible("1 petal")
-  tab.click("Cabinet")
-  expect lists(tab, both)
-}
-
-test "case 4: a drawing that has been cleared isn't benched, and is two undos away" {
-  set_time_limit(120s)
-  tab = open_match()
-  tap(tab, 0.0, 0.0)
-  _ = put_in(tab, "A")
-  tab.click("Fresh mound")
-  fold(tab, 0.0, 200.0, 100.0, 200.0)
-  tab.click("Fresh mound")
-  tab.click("Cabinet")
-  bring_on_from(tab, 1)
-  tab.click("Undo")
-  expect score(tab) == "0 – 0"
-  tab.click("Undo")
-  expect score(tab) == "1 – 1" and tab.is_visible("1 petal")
-  tab.click("Cabinet")
-  expect lists(tab, ["A 1 – 1"])
-}
-
-test "a thump that's on its way as a trophy is called for is benched with its turn" {
-  set_time_limit(120s)
-  tab = open_match()
-  tap(tab, 0.0, 0.0)
-  _ = put_in(tab, "A")
-  hold(tab, 200.0, 0.0)
-  tab.pointer_up()
-  tab.press("c")
-  expect score(tab) == "2 – 1"
-  bring_on_from(tab, 1)
-  tab.click("Cabinet")
-  expect lists(tab, ["Left on the bench 2 – 2", "A 1 – 1"])
-}
-
-test "a damaged trophy can't come on, and doesn't count as holding the mound" {
-  set_time_limit(120s)
-  tab = open_match()
-  tap(tab, 0.0, 0.0)
-  _ = put_in(tab, "A")
-  tap(tab, 200.0, 0.0)
-  tally = `{"turns":2,"thumps":2,"best_rally":2}`
-  tab.store_file(
-    "cabinet/trophy/damaged",
-    `{"name":"B","date":"2027-01-08","arrival":1,"tally":` + tally + "}\n" + `{"patches":[`,
-  )
-  tab.click("Cabinet")
-  expect becomes_true(5s, () => tab.is_visible("This trophy can't be read."))
-  offer(tab, 1, "Bring it on")
-  expect status(tab) == "That trophy couldn't be read." and score(tab) == "2 – 2"
-  bring_on_from(tab, 2)
-  tab.click("Cabinet")
-  expect lists(tab, ["Left on the bench 2 – 2", "B 2 – 2", "A 1 – 1"])
-}
-
-test "case 6: if the mound can't be benched, nothing comes on" {
-  set_time_limit(120s)
-  tab = open_match()
-  tap(tab, -200.0, 0.0)
-  _ = put_in(tab, "A")
-  tap(tab, 200.0, 0.0)
-  tab.set_storage_full(true)
-  expect put_in(tab, "B").starts_with("“B” couldn't be put in the cabinet.")
-  tab.click("Cabinet")
-  offer(tab, 1, "Bring it on")
-  expect status(tab).starts_with("The mound couldn't be put in the cabinet, so nothing came on.")
-  wait(1s)
-  expect lists(tab, ["A 1 – 1"]) and score(tab) == "2 – 2"
-  expect color(tab, -200.0, 38.0) == sobolo and color(tab, 200.0, 38.0) == sobolo
-  expect trophy_file.opened(copy_of(tab, 1)).name == "A"
-
-  tab.set_storage_full(false)
-  bring_on_from(tab, 1)
-  tab.reload()
-  wait(200ms)
-  expect score(tab) == "1 – 1" and color(tab, 200.0, 38.0) == fufu
-  tab.click("Cabinet")
-  expect lists(tab, ["Left on the bench 2 – 2", "A 1 – 1"])
-}
-
 fn rename_to(tab: BrowserTab, place: Int, name: Str) -> Text {
   offer(tab, place, "Rename")
   tab.type("New name", name)
@@ -168,7 +49,7 @@ fn remove_from(tab: BrowserTab, place: Int) -> Text {
   status(tab)
 }
 
-test "case 5: two tabs share one cabinet, and neither undoes the other's changes" {
+test "two tabs share one cabinet, and neither undoes the other's changes" {
   set_time_limit(300s)
   (first, second) = (open_match(), open_match())
   tap(first, -200.0, 0.0)
@@ -261,7 +142,7 @@ test "undo, redo and a fresh mound leave the cabinet alone" {
   }
 }
 
-test "case 3: a trophy's shot, a second of the same name, a rename and a removal" {
+test "one of two namesakes has its own shot and its own rename, and a removal asks first" {
   set_time_limit(300s)
   tab = open_match()
   three_rings(tab)
@@ -300,81 +181,4 @@ test "case 3: a trophy's shot, a second of the same name, a rename and a removal
   tab.reload()
   tab.click("Cabinet")
   expect lists(tab, ["Three rings 4 – 4", "cat 2 3 – 3"])
-}
-
-test "case 7: a copy is carried to another browser, with its own name, date and figures" {
-  set_time_limit(300s)
-  tab = open_match()
-  point(tab, 0.0, 0.0)
-  for _ in 0..8 { beat(tab, 100ms, 400ms) }
-  _ = put_in(tab, "Rose")
-  png = save_trophy(tab)
-  tab.click("Cabinet")
-  file = copy_of(tab, 1)
-  expect tab.downloads()[1].name == "Rose.fufu.json"
-  tab.reload()
-  wait(200ms)
-  rose = survey(tab)
-  tab.close()
-  wait(48h)
-
-  other = open_other_browser()
-  other.click("Cabinet")
-  expect choose(other, "rose", file) == "“Rose” is in the cabinet. Ayekoo!"
-  expect other.texts(css("time")) == ["Mar 1, 2027"] and score(other) == "0 – 0"
-  expect choose(other, "rose", file) == "“Rose” is already in the cabinet."
-  expect choose(other, "none", []) == "“none” can't go in the cabinet. It's empty."
-  expect choose(other, "half", file[..file.size / 2]).ends_with("It has been cut short.")
-  expect choose(other, "png", png).ends_with("It isn't a copy of a trophy.")
-  expect lists(other, ["Rose 8 – 8"]) and color(other, 0.0, 15.0) == fufu
-
-  bring_on_from(other, 1)
-  expect other.is_visible("1 rose") and survey(other) == rose
-}
-
-test "a drawing with Yaw ahead is carried to another browser, and comes on with no latest turn" {
-  set_time_limit(120s)
-  tab = open_match()
-  tap(tab, 0.0, 0.0)
-  press_y(tab)
-  _ = put_in(tab, "Wide")
-  tab.click("Cabinet")
-  file = copy_of(tab, 1)
-  tab.close()
-
-  other = open_other_browser()
-  tap(other, 250.0, 0.0)
-  other.click("Cabinet")
-  expect choose(other, "wide", file) == "“Wide” is in the cabinet. Ayekoo!"
-  expect lists(other, ["Wide 1 – 2"])
-  bring_on_from(other, 1)
-  press_y(other)
-  expect score(other) == "1 – 2" and other.is_disabled("One more, Yaw")
-  other.click("Undo")
-  expect score(other) == "1 – 1" and other.is_enabled("One more, Yaw")
-}
-
-test "the oddest file that's let in is the latest arrival, and can be played on" {
-  set_time_limit(120s)
-  tab = open_match()
-  tap(tab, 0.0, 0.0)
-  _ = put_in(tab, "Ring")
-  most = "1000000000000"
-  file = file_with(
-    ["turns", "thumps", "petals", "feathers", "roses"].map(it => "\"{it}\":{most}").join(","),
-    ["[0,0]", "[-1000000,-1000000],[1000000,1000000],[0,0],[1000000,-1000000]"],
-  )
-  odd = file.replace("2027-01-08", each("0000-01-01", "9999-12-31")).replace("A", "W".repeat(32))
-  tab.resize(390, 800)
-  tab.click("Cabinet")
-  _ = choose(tab, "odd", odd)
-  tab.reload()
-  tab.click("Cabinet")
-  expect lists(tab, ["{"W".repeat(32)} {most} – {most}", "Ring 1 – 1"])
-  expect not tab.overflows_horizontally(css("#shelves"))
-  bring_on_from(tab, 1)
-  tap(tab, 0.0, 0.0)
-  tab.reload()
-  expect score(tab) == "1000000000001 – 1000000000001"
-  expect not tab.overflows_horizontally(css("html"))
 }

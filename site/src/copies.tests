@@ -1,9 +1,10 @@
-// A copy's score has to be one that a match could have, and every real copy has to open.
-import test_tabs { BrowserTab }
+// Save a copy and Open a file. Every real copy has to open, and no other file may break the page.
+import test_tabs { BrowserTab, css, wait }
 import ./driver {
-  bring_on_from, choose, copy_of, lists, one_more, open_match, open_other_browser, put_in, score,
-  sobolo, tap,
+  beat, bring_on_from, choose, color, copy_of, fufu, lists, one_more, open_match,
+  open_other_browser, point, press_y, put_in, save_trophy, score, sobolo, survey, tap,
 }
+import ./rules/trophy_file { file_with }
 
 with test_tabs
 
@@ -25,6 +26,83 @@ fn empty_cabinet() -> BrowserTab {
   tab = open_other_browser()
   tab.click("Cabinet")
   tab
+}
+
+test "a copy is carried to another browser, with its own name, date and figures" {
+  set_time_limit(300s)
+  tab = open_match()
+  point(tab, 0.0, 0.0)
+  for _ in 0..8 { beat(tab, 100ms, 400ms) }
+  _ = put_in(tab, "Rose")
+  png = save_trophy(tab)
+  tab.click("Cabinet")
+  file = copy_of(tab, 1)
+  expect tab.downloads()[1].name == "Rose.fufu.json"
+  tab.reload()
+  wait(200ms)
+  rose = survey(tab)
+  tab.close()
+  wait(48h)
+
+  other = open_other_browser()
+  other.click("Cabinet")
+  expect choose(other, "rose", file) == "“Rose” is in the cabinet. Ayekoo!"
+  expect other.texts(css("time")) == ["Mar 1, 2027"] and score(other) == "0 – 0"
+  expect choose(other, "rose", file) == "“Rose” is already in the cabinet."
+  expect choose(other, "none", []) == "“none” can't go in the cabinet. It's empty."
+  expect choose(other, "half", file[..file.size / 2]).ends_with("It has been cut short.")
+  expect choose(other, "png", png).ends_with("It isn't a copy of a trophy.")
+  expect lists(other, ["Rose 8 – 8"]) and color(other, 0.0, 15.0) == fufu
+
+  bring_on_from(other, 1)
+  expect other.is_visible("1 rose") and survey(other) == rose
+}
+
+test "a drawing with Yaw ahead is carried to another browser, and comes on with no latest turn" {
+  set_time_limit(120s)
+  tab = open_match()
+  tap(tab, 0.0, 0.0)
+  press_y(tab)
+  _ = put_in(tab, "Wide")
+  tab.click("Cabinet")
+  file = copy_of(tab, 1)
+  tab.close()
+
+  other = open_other_browser()
+  tap(other, 250.0, 0.0)
+  other.click("Cabinet")
+  expect choose(other, "wide", file) == "“Wide” is in the cabinet. Ayekoo!"
+  expect lists(other, ["Wide 1 – 2"])
+  bring_on_from(other, 1)
+  press_y(other)
+  expect score(other) == "1 – 2" and other.is_disabled("One more, Yaw")
+  other.click("Undo")
+  expect score(other) == "1 – 1" and other.is_enabled("One more, Yaw")
+}
+
+test "the oddest file that's let in is the latest arrival, and can be played on" {
+  set_time_limit(120s)
+  tab = open_match()
+  tap(tab, 0.0, 0.0)
+  _ = put_in(tab, "Ring")
+  most = "1000000000000"
+  file = file_with(
+    ["turns", "thumps", "petals", "feathers", "roses"].map(it => "\"{it}\":{most}").join(","),
+    ["[0,0]", "[-1000000,-1000000],[1000000,1000000],[0,0],[1000000,-1000000]"],
+  )
+  odd = file.replace("2027-01-08", each("0000-01-01", "9999-12-31")).replace("A", "W".repeat(32))
+  tab.resize(390, 800)
+  tab.click("Cabinet")
+  _ = choose(tab, "odd", odd)
+  tab.reload()
+  tab.click("Cabinet")
+  expect lists(tab, ["{"W".repeat(32)} {most} – {most}", "Ring 1 – 1"])
+  expect not tab.overflows_horizontally(css("#shelves"))
+  bring_on_from(tab, 1)
+  tap(tab, 0.0, 0.0)
+  tab.reload()
+  expect score(tab) == "1000000000001 – 1000000000001"
+  expect not tab.overflows_horizontally(css("html"))
 }
 
 test "a copy with more thumps than its turns and extra thumps is refused" {

@@ -17,7 +17,7 @@ test "an empty cabinet says how to fill it, and doesn't open over a hand" {
   expect lists(tab, []) and tab.has_text(role(:dialog), "press “Put it in the cabinet”")
 }
 
-test "case 1: a trophy outlasts a fresh mound and a reload, with its picture and its date" {
+test "a trophy outlasts a fresh mound and a reload, with its picture and its date" {
   set_time_limit(120s)
   tab = open_match()
   three_rings(tab)
