@@ -1,8 +1,79 @@
+// Turns by mouse, finger and keyboard, and the pestle that waits for them.
 import random
 import test_tabs { BrowserTab, wait }
-import ./driver { bowl, color, fufu, hold, is_covered, open_match, point, score, sobolo, tap }
+import ./driver {
+  bowl, color, fufu, hold, is_covered, open_match, point, score, sobolo, tap, touch,
+}
 
 with test_tabs
+
+test "a dab travels with the hand, and is only thumped into a ring once the hand has gone" {
+  set_time_limit(120s)
+  tab = open_match()
+  expect color(tab, 100.0, -200.0) == fufu
+  hold(tab, 0.0, -200.0)
+  point(tab, 100.0, -200.0)
+  wait(30s)
+  expect color(tab, 100.0, -200.0) == sobolo and color(tab, -20.0, -200.0) == fufu
+  tab.pointer_up()
+  wait(600ms)
+  expect color(tab, 100.0, -200.0) == fufu
+  expect color(tab, 100.0, -232.0) == sobolo and color(tab, 100.0, -168.0) == sobolo
+}
+
+test "the pestle waits for a second finger too" {
+  set_time_limit(120s)
+  tab = open_match()
+  touch(tab, 0.0, 0.0)
+  touch(tab, 300.0, 0.0, finger: 2)
+  tab.finger_up()
+  wait(3s)
+  expect color(tab, 0.0, 0.0) == sobolo and color(tab, 300.0, 0.0) == fufu
+  tab.finger_up(finger: 2)
+  wait(600ms)
+  expect color(tab, 0.0, 0.0) == fufu
+}
+
+test "a touch that's interrupted isn't thumped, since the finger may still be there" {
+  set_time_limit(120s)
+  tab = open_match()
+  touch(tab, 0.0, 0.0)
+  tab.cancel_touch()
+  wait(2s)
+  expect color(tab, 0.0, 0.0) == sobolo
+}
+
+test "a right click isn't a turn" {
+  set_time_limit(120s)
+  tab = open_match()
+  tab.right_click(bowl())
+  wait(600ms)
+  expect color(tab, 35.0, 0.0) == fufu
+}
+
+test "the pestle is drawn where it lands, and is out of the mortar as soon as a hand is in" {
+  set_time_limit(120s)
+  tab = open_match()
+  hold(tab, -200.0, 100.0)
+  tab.pointer_up()
+  wait(240ms)
+  expect is_covered(tab, -200.0, 100.0) and not is_covered(tab, 480.0, -470.0)
+  hold(tab, 200.0, 200.0)
+  wait(60ms)
+  expect not is_covered(tab, -200.0, 100.0) and is_covered(tab, 480.0, -470.0)
+  expect is_covered(tab, 200.0, 200.0)
+}
+
+test "a press on the grass does nothing until it slides into the mortar" {
+  set_time_limit(120s)
+  tab = open_match()
+  hold(tab, -610.0, 0.0)
+  wait(300ms)
+  expect color(tab, -480.0, 0.0) == fufu
+  point(tab, -400.0, 0.0)
+  wait(300ms)
+  expect color(tab, -400.0, 0.0) == sobolo
+}
 
 test "Space and the arrows make a fold, and the pestle waits for Space to be let go" {
   set_time_limit(120s)
