@@ -1,8 +1,8 @@
 // Putting trophies in, renaming them and removing them. See also bring_on.tests and copies.tests.
 import test_tabs { BrowserTab, becomes_true, css, wait }
 import ./driver {
-  bring_on_from, color, fold, fufu, lists, offer, open_match, put_in, save_trophy, score, sobolo,
-  status, tap, three_rings,
+  bring_on_from, color, fold, fufu, lists, offer, open_match, put_in, save_trophy, score,
+  shelf_button, shelves, sobolo, status, tap, three_rings,
 }
 
 with test_tabs
@@ -103,6 +103,25 @@ test "a renamed trophy keeps its date, and is a repeat under its new name and no
   expect tab.texts(css("time")) == ["Mar 2, 2027", "Mar 1, 2027"]
 }
 
+test "names that differ only in case are two trophies, and a rename may make them repeats" {
+  set_time_limit(120s)
+  tab = open_match()
+  tap(tab, 0.0, 0.0)
+  for name in ["Rose", "rose"] { _ = put_in(tab, name) }
+  tab.click("Cabinet")
+  both: List<Text> = ["rose 1 – 1", "Rose 1 – 1"]
+  expect lists(tab, both)
+  offer(tab, 1, "Rename")
+  tab.type("New name", "Lily")
+  tab.click("Cancel")
+  wait(1s)
+  expect shelves(tab) == both and tab.count(css("#shelves input")) == 0
+  expect rename_to(tab, 1, "Rose") == "It's now called “Rose”."
+  tab.reload()
+  tab.click("Cabinet")
+  expect lists(tab, ["Rose 1 – 1", "Rose 1 – 1"])
+}
+
 test "a rename that's called off or can't be stored leaves the name as it was" {
   set_time_limit(120s)
   tab = open_match()
@@ -163,7 +182,7 @@ test "one of two namesakes has its own shot and its own rename, and a removal as
   expect becomes_true(10s, () => tab.downloads().size == 2)
   expect tab.downloads()[1].name == "Three rings.png" and tab.downloads()[1].body == rings_shot
   tab.press("escape")
-  expect tab.is_focused(css("#shelves li:nth-child(2) button", text: "Trophy shot"))
+  expect tab.is_focused(shelf_button(2, "Trophy shot"))
   tab.click("Play on")
   expect score(tab) == "4 – 4"
 

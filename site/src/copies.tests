@@ -105,6 +105,21 @@ test "the oddest file that's let in is the latest arrival, and can be played on"
   expect not tab.overflows_horizontally(css("html"))
 }
 
+test "a copy of 8,000,000 bytes goes in, and one that's a byte longer is refused" {
+  set_time_limit(300s)
+  tab = open_match()
+  tap(tab, 0.0, 0.0)
+  file = copy_of_mound(tab)
+  largest = file + " ".repeat(8_000_000 - file.size)
+
+  other = empty_cabinet()
+  expect choose(other, "copy", largest + " ")
+    == "“copy” can't go in the cabinet. It's too large to be a copy of a trophy."
+  expect lists(other, [])
+  expect choose(other, "copy", largest) == "“A” is in the cabinet. Ayekoo!"
+  expect lists(other, ["A 1 – 1"])
+}
+
 test "a copy with more thumps than its turns and extra thumps is refused" {
   set_time_limit(300s)
   tab = open_match()

@@ -197,10 +197,12 @@ pub fn is_sobolo_on_shelf(tab: BrowserTab, x: F64, y: F64) -> Bool {
   pixel.r > 150 and pixel.g < 90
 }
 
-// Presses a button on one of the shelves, counting from 1.
-pub fn offer(tab: BrowserTab, place: Int, button: Str) {
-  tab.click(css("#shelves li:nth-child({place}) button", text: button))
+// The shelves are counted from 1.
+pub fn shelf_button(place: Int, label: Str) -> Text {
+  css("#shelves li:nth-child({place}) button", text: label)
 }
+
+pub fn offer(tab: BrowserTab, place: Int, label: Str) { tab.click(shelf_button(place, label)) }
 
 // Brings on a trophy from the open cabinet, and waits for that to close.
 pub fn bring_on_from(tab: BrowserTab, place: Int) {

@@ -106,11 +106,12 @@ test "trying a save again only replaces another tab's drawing after a turn, and 
   expect score(tab) == "2 – 2"
 }
 
-// The first tab has a Sobolo ring that it couldn't save. The second has saved a Kontomire ring.
-fn parted_tabs() -> (BrowserTab, BrowserTab) {
+// The first tab has Sobolo rings that it couldn't save. The second has saved a Kontomire ring.
+fn parted_tabs(unsaved: [F64] = [-300.0]) -> (BrowserTab, BrowserTab) {
   (first, second) = (open_match(), open_match())
   first.set_storage_full(true)
-  ring_and_pause(first, -300.0)
+  for x in unsaved { ring_and_pause(first, x) }
+  expect says_it_cannot_save(first)
   first.set_storage_full(false)
   second.click("Kontomire")
   ring_and_pause(second, 300.0)
@@ -139,6 +140,25 @@ test "once there's room a tab saves again, and the other tab's drawing goes on t
 
   first.reload()
   expect has_two_sobolo_rings(first)
+  first.click("Cabinet")
+  expect lists(first, ["Left on the bench 1 – 1"])
+  bring_on_from(first, 1)
+  expect color(first, 300.0, 38.0) == kontomire and color(first, -300.0, 38.0) == fufu
+}
+
+test "the pause after an Undo saves again too, and benches the other tab's drawing" {
+  set_time_limit(300s)
+  (first, second) = parted_tabs(unsaved: [-300.0, 0.0])
+  first.click("Undo")
+  wait(1s)
+  expect not says_it_cannot_save(first)
+  first.press("escape")
+  wait(200ms)
+  for tab in [first, second] {
+    expect score(tab) == "1 – 1" and color(tab, -300.0, 38.0) == sobolo
+    expect color(tab, 0.0, 38.0) == fufu and color(tab, 300.0, 38.0) == fufu
+  }
+
   first.click("Cabinet")
   expect lists(first, ["Left on the bench 1 – 1"])
   bring_on_from(first, 1)

@@ -1,8 +1,8 @@
 // Asking Yaw for one more, from the page.
 import test_tabs { BrowserTab, css, wait }
 import ./driver {
-  beat, color, fold, fufu, one_more, open_match, point, press_y, rally, score, sobolo, survey, tap,
-  touch,
+  beat, caption, color, fold, fufu, one_more, open_match, point, press_y, rally, score, sobolo,
+  survey, tap, touch,
 }
 import ./rules/point as place { Point }
 import ./rules/samples { spots_within }
@@ -58,6 +58,19 @@ test "one more opens a ring as a tap of water would, and counts for Yaw and the 
   expect score(tab) == "1 – 3" and rally(tab) == "1 rally best 2"
   ring_and_water(tab, "Spoon", 0.0, 0.0)
   expect (survey(tab), line_through(tab, 0.0, 0.0)) == asked
+}
+
+test "nine more after a ring make a rally of ten, which has its own caption" {
+  set_time_limit(120s)
+  tab = open_match()
+  tap(tab, 0.0, 0.0)
+  for _ in 0..9 {
+    tab.press("y")
+    wait(1s)
+  }
+
+  expect score(tab) == "1 – 10" and rally(tab) == "10 rally best 10"
+  expect caption(tab) == "what a rally"
 }
 
 test "one more has the turn's own spot and helping, whatever has been chosen since" {

@@ -1,5 +1,7 @@
 import test_tabs { css, wait }
-import ../driver { caption, color, fold, fufu, hold, open_match, rally, shown, sobolo, tap }
+import ../driver {
+  caption, color, fold, fufu, hold, open_match, rally, score, shown, sobolo, tap, touch,
+}
 
 with test_tabs
 
@@ -37,6 +39,37 @@ test "captions name each shape, and go away again" {
   expect caption(tab) == "in rhythm"
   for _ in 0..4 { tap(tab, 0.0, -200.0) }
   expect caption(tab) == "full bloom"
+}
+
+test "a ring at the edge and a stroke of water have captions, and add nothing to the playbook" {
+  set_time_limit(120s)
+  tab = open_match()
+  tap(tab, 0.0, 0.0)
+  wait(5s)
+  tap(tab, 470.0, 0.0)
+  expect caption(tab) == "on the line"
+  tab.press("9")
+  expect tab.is_checked("Just water")
+  fold(tab, -150.0, 0.0, 150.0, 0.0)
+  expect caption(tab) == "wet hand" and score(tab) == "3 – 3"
+  expect tab.texts(css(".playbook b")) == ["0 petals", "0 feathers", "0 roses"]
+}
+
+test "captions follow a lingering finger and a second one, and Yaw waits for both" {
+  set_time_limit(120s)
+  tab = open_match()
+  touch(tab, 0.0, 0.0)
+  wait(5s)
+  expect caption(tab) == "no hurry"
+  wait(8s)
+  expect caption(tab) == "still waiting"
+  wait(18s)
+  expect caption(tab) == "extra time"
+  touch(tab, 300.0, 0.0, finger: 2)
+  expect caption(tab) == "extra hand" and score(tab) == "1 – 0"
+  for finger in [1, 2] { tab.finger_up(finger: finger) }
+  wait(600ms)
+  expect score(tab) == "1 – 1"
 }
 
 test "a hand that darts back in is saved, and then waited for" {

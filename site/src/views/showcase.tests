@@ -1,6 +1,7 @@
 import test_tabs { becomes_true, css, open_blank_tab, role, wait }
 import ../driver {
-  bowl, fold, is_sobolo_on_shelf, lists, open_match, put_in, score, status, tap, three_rings,
+  bowl, bring_on_from, fold, is_sobolo_on_shelf, lists, open_match, put_in, score, shelf_button,
+  status, tap, three_rings,
 }
 
 with test_tabs
@@ -90,4 +91,22 @@ test "on a phone, the keys alone put trophies in, and walk along the shelves to 
   expect not tab.overflows_horizontally(css("html, dialog, #shelves, #shelves button"))
   tab.press("enter")
   expect becomes_true(10s, () => score(tab) == "2 – 2") and tab.is_focused(bowl())
+}
+
+test "Home goes to the latest trophy, and bringing on another leaves the name on the cup" {
+  set_time_limit(120s)
+  tab = open_match()
+  for (x, name) in [(-200.0, "A"), (200.0, "B")] {
+    tap(tab, x, 0.0)
+    _ = put_in(tab, name)
+  }
+
+  tab.click("Cabinet")
+  expect lists(tab, ["B 2 – 2", "A 1 – 1"])
+  tab.focus(shelf_button(2, "Save a copy"))
+  tab.press("home")
+  expect tab.is_focused(shelf_button(1, "Bring it on"))
+  bring_on_from(tab, 2)
+  tab.click("Trophy shot")
+  expect score(tab) == "1 – 1" and tab.value("Name on the cup") == "B"
 }

@@ -138,6 +138,24 @@ test "the cup changes with the mound and keeps its name, and what's on it is wha
   expect dyes_in_trophy(second, 2) == (some(Dye.sobolo), none)
 }
 
+test "another tab's fresh mound empties the cup, its Undo fills it again, and the name stays" {
+  set_time_limit(300s)
+  first = open_match()
+  tap(first, -200.0, 0.0)
+  first.click("Trophy shot")
+  first.type("Name on the cup", "Red")
+  wait(1s)
+  second = open_match()
+  second.click("Fresh mound")
+  wait(1s)
+  expect is_on_cup(first, Picture {}) and first.is_disabled("Put it in the cabinet")
+  expect first.value("Name on the cup") == "Red"
+  second.click("Undo")
+  wait(1s)
+  expect dye_on_cup(first, left) == :sobolo and first.is_enabled("Put it in the cabinet")
+  expect first.value("Name on the cup") == "Red"
+}
+
 // One ring or two. Many of these have the same figures.
 fn some_rings(edit rng: random.Rng) -> Picture {
   var picture = Picture {}
