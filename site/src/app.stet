@@ -3,6 +3,7 @@ import widgets/shortcuts
 import widgets/toasts
 import ./cabinet
 import ./commands
+import ./dialogs
 import ./play
 import ./sound
 import ./vault
@@ -68,9 +69,9 @@ view Page() {
     <Kit/>
     <Commentators/>
     <Playbook/>
-    if commands.open_dialog == :trophy { <TrophyShot on.close={commands.close_dialog()}/> }
-    if commands.open_dialog == :cabinet { <Showcase on.close={commands.close_dialog()}/> }
-    if commands.open_dialog == :keys { <KeysHelp on.close={commands.close_dialog()}/> }
+    if dialogs.showing == :trophy { <TrophyShot on.close={dialogs.close()}/> }
+    if dialogs.showing == :cabinet { <Showcase on.close={dialogs.close()}/> }
+    if dialogs.showing == :keys { <KeysHelp on.close={dialogs.close()}/> }
     <dialog.ConfirmDialog/>
     <toasts.ToastList/>
   </main>

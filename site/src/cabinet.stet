@@ -4,7 +4,7 @@ import browser
 import locale
 import storage
 import widgets/dialog
-import ./commands { say, warn }
+import ./dialogs { clear_answer, say, warn }
 import ./play
 import ./rules/bench
 import ./rules/leftovers { Leftovers }
@@ -44,14 +44,14 @@ fn show_change() {
 pub action put_in(name: Name, drawing: Leftovers) {
   queue if running
 
-  say("")
+  clear_answer()
   await one_tab_at_a_time(() => await present(dated_today(name, drawing)))
 }
 
 pub action open_file(file: File) {
   queue if running
 
-  say("")
+  clear_answer()
   trophy = await trophy_in(file) catch refusal {
     return warn("“{Files.name(file)}” can't go in the cabinet. {refusal.reason}")
   }
@@ -74,7 +74,7 @@ pub fn save_copy(id: Str, plaque: Plaque) {
 pub action bring_on(id: Text) {
   skip if running
 
-  say("")
+  clear_answer()
 
   // A thump may land just after the cabinet has opened.
   await until not play.game.pestle.is_due
@@ -92,7 +92,7 @@ fn substitute(id: Str) {
       return warn("The mound couldn't be put in the cabinet, so nothing came on. {storage_trouble}")
     }
 
-    if play.bring_on(trophy, benched) { return commands.close_dialog() }
+    if play.bring_on(trophy, benched) { return dialogs.close() }
   }
 }
 
@@ -115,7 +115,7 @@ pub fn make_safe(drawing: Leftovers) -> Bool {
 
 // Gives none, and says so, if the trophy can't be read.
 pub fn fetch(id: Str, plaque: Plaque) -> Trophy? {
-  say("")
+  clear_answer()
   drawing = await vault.drawing_of(id) else {
     warn(unreadable)
     return none
@@ -127,7 +127,7 @@ pub fn fetch(id: Str, plaque: Plaque) -> Trophy? {
 pub action rename(id: Text, name: Name) {
   queue if running
 
-  say("")
+  clear_answer()
   if not await vault.rename(id, name) { return warn("It couldn't be renamed. {storage_trouble}") }
   await show_change()
   say("It's now called “{name}”.")
@@ -136,7 +136,7 @@ pub action rename(id: Text, name: Name) {
 pub action remove(id: Text, name: Text) {
   queue if running
 
-  say("")
+  clear_answer()
   is_agreed = await dialog.confirm(
     "Remove “{name}” from the cabinet?",
     detail: "Undo won't bring it back.",

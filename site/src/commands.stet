@@ -1,16 +1,10 @@
-// The keyboard's shortcuts, and the dialogs that they can open.
+// The keyboard's shortcuts.
 import widgets/shortcuts { Command }
-import widgets/toasts
+import ./dialogs { Popup }
 import ./play
 import ./rules/dye { Dye }
 
-pub type Popup = trophy | cabinet | keys
 pub type Order = one_more | undo | redo | skip_replay | choose(Dye?) | open(Popup)
-
-pub var open_dialog: Popup? = none
-
-// What the open dialog has to say about the latest request.
-pub var notice = ""
 
 pub fn all() -> List<Command<Order>> {
   var commands: List<Command<Order>> = [
@@ -33,27 +27,11 @@ pub fn all() -> List<Command<Order>> {
 pub fn run(order: Order, is_repeat: Bool) {
   match order {
     // A dialog only keeps a key to itself while it has the focus.
-    :one_more => if not is_repeat and @open_dialog is none { play.ask() }
+    :one_more => if not is_repeat and dialogs.showing is none { play.ask() }
     :undo => play.undo()
     :redo => play.redo()
     :skip_replay => play.skip_replay()
     :choose(dye) => play.choose_dye(dye)
-    :open(popup) => open(popup)
+    :open(popup) => dialogs.open(popup)
   }
-}
-
-// No dialog opens over a hand that's still in the bowl.
-pub fn open(popup: Popup) {
-  if play.game.pestle.sees_hand() or (popup == :trophy and not play.has_drawing) { return }
-  @open_dialog = popup
-  @notice = ""
-}
-
-pub fn close_dialog() { @open_dialog = none }
-
-pub fn say(words: Str) { @notice = words }
-
-// Bad news has to be heard, even if its dialog has closed by the time that it comes.
-pub fn warn(words: Str) {
-  if @open_dialog is none { toasts.show(words, kind: :error, duration: 0s) } else { say(words) }
 }

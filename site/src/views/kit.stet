@@ -1,6 +1,6 @@
 // The colours to choose from, and the buttons that stop play.
 import icons { Icon }
-import ../commands
+import ../dialogs
 import ../play
 import ../rules/dye { Dye, water_color }
 import ../rules/turn { Helping }
@@ -53,17 +53,17 @@ pub view Kit() {
       <button
         class="primary whole"
         disabled={not play.has_drawing}
-        on.click={commands.open(:trophy)}
+        on.click={dialogs.open(:trophy)}
       >
         <Icon name={icons.trophy}/>"Trophy shot"
       </button>
-      <button class="always-whole" on.click={commands.open(:cabinet)}>
+      <button class="always-whole" on.click={dialogs.open(:cabinet)}>
         <Icon name={icons.shelving_unit}/>"Cabinet"
       </button>
       <button aria-pressed={sound.is_on} on.click={sound.toggle()}>
         <Icon name={if sound.is_on { icons.volume_2 } else { icons.volume_x }}/>"Sound"
       </button>
-      <button on.click={commands.open(:keys)}><Icon name={icons.keyboard}/>"Keys"</button>
+      <button on.click={dialogs.open(:keys)}><Icon name={icons.keyboard}/>"Keys"</button>
     </div>
   </section>
 }

@@ -3,7 +3,7 @@ import icons { Icon }
 import uploads
 import widgets/dialog
 import ../cabinet
-import ../commands
+import ../dialogs
 import ../rules/trophy { Trophy }
 import ./niche { Niche }
 import ./trophy_shot { TrophyShot }
@@ -15,7 +15,7 @@ pub view Showcase(on.close) {
 
   fn stop_posing() {
     @posing = none
-    commands.say("")
+    dialogs.clear_answer()
   }
 
   <dialog.Dialog class="cabinet" aria-label="The trophy cabinet" on.close={on.close()}>
@@ -51,7 +51,7 @@ pub view Showcase(on.close) {
         }
       }
     </div>
-    <p role="status">{commands.notice}</p>
+    <p role="status">{dialogs.answer}</p>
   </dialog.Dialog>
   if @posing is some(trophy) { <TrophyShot trophy={trophy} on.close={stop_posing()}/> }
 }

@@ -4,7 +4,7 @@ import icons { Icon }
 import widgets/dialog
 import ../art/trophy { honours_line, paint_trophy, result_line }
 import ../cabinet
-import ../commands
+import ../dialogs
 import ../play
 import ../rules/leftovers { Leftovers }
 import ../rules/trophy as rules { Trophy, engraved, longest_name, usual_name }
@@ -30,9 +30,9 @@ pub view TrophyShot(on.close, trophy: Trophy? = none) {
     canvas = trophy_canvas() else return
     if await canvas.blob("image/png") is some(png) {
       Files.download(File([png], "{@title}.png", type: "image/png"))
-      commands.say("It's on its way to your downloads. Ayekoo!")
+      dialogs.say("It's on its way to your downloads. Ayekoo!")
     } else {
-      commands.say("This browser couldn't make the picture.")
+      dialogs.say("This browser couldn't make the picture.")
     }
   }
 
@@ -69,7 +69,7 @@ pub view TrophyShot(on.close, trophy: Trophy? = none) {
       <button type="button" on.click={on.close()}>
         if trophy is none { "Play on" } else { "Back to the cabinet" }
       </button>
-      <p role="status">{commands.notice}</p>
+      <p role="status">{dialogs.answer}</p>
     </form>
   </dialog.Dialog>
 }
