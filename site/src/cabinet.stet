@@ -6,15 +6,13 @@ import storage
 import widgets/dialog
 import ./dialogs { clear_answer, say, warn }
 import ./play
-import ./rules/bench
 import ./rules/leftovers { Leftovers }
 import ./rules/shelves { Exhibit, next_arrival }
 import ./rules/trophy { Name, Plaque, Trophy }
 import ./rules/trophy_file { Refusal }
 import ./vault
 
-const storage_trouble = "This browser's storage is full or switched off."
-const unreadable = "That trophy couldn't be read."
+pub const storage_trouble = "This browser's storage is full or switched off."
 
 pub type Contents = loading | unavailable | showing(List<Exhibit>)
 
@@ -71,31 +69,6 @@ pub fn save_copy(id: Str, plaque: Plaque) {
   say("A copy of “{trophy.name}” is on its way to your downloads.")
 }
 
-pub action bring_on(id: Text) {
-  skip if running
-
-  clear_answer()
-
-  // A thump may land just after the cabinet has opened.
-  await until not play.game.pestle.is_due
-  await one_tab_at_a_time(() => await substitute(id))
-}
-
-fn substitute(id: Str) {
-  trophy = await vault.drawing_of(id) else return warn(unreadable)
-
-  // If a turn is begun meanwhile, the trophy stays where it is. If another tab changes the mound,
-  // that drawing has to be benched too.
-  while not play.game.pestle.sees_hand() and not play.game.pestle.is_due {
-    benched = bench.to_bench(play.game)
-    if benched is some(mound) and not await make_safe(mound) {
-      return warn("The mound couldn't be put in the cabinet, so nothing came on. {storage_trouble}")
-    }
-
-    if play.bring_on(trophy, benched) { return dialogs.close() }
-  }
-}
-
 // Returns true if the cabinet has the drawing, under any name.
 pub fn make_safe(drawing: Leftovers) -> Bool {
   claim if result {
@@ -113,15 +86,17 @@ pub fn make_safe(drawing: Leftovers) -> Bool {
   is_added
 }
 
-// Gives none, and says so, if the trophy can't be read.
 pub fn fetch(id: Str, plaque: Plaque) -> Trophy? {
   clear_answer()
-  drawing = await vault.drawing_of(id) else {
-    warn(unreadable)
-    return none
-  }
-
+  drawing = try await read_drawing(id)
   Trophy { name: plaque.name, date: plaque.date, drawing }
+}
+
+// Gives none, and says so, if the trophy can't be read.
+pub fn read_drawing(id: Str) -> Leftovers? {
+  drawing = await vault.drawing_of(id)
+  if drawing is none { warn("That trophy couldn't be read.") }
+  drawing
 }
 
 pub action rename(id: Text, name: Name) {

@@ -119,7 +119,7 @@ fn stored_copy() -> Leftovers? {
 // A tab that kept its old picture would save it over the newer one at its next turn.
 fn catch_up() {
   newer = @leftovers.found else return
-  newer.bring_on(edit @game)
+  newer.substitute_into(edit @game)
   @shown_copy = newer
   @has_new_play = false
   cut_to_picture()

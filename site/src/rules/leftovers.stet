@@ -64,9 +64,9 @@ pub fn Leftovers.game(self) -> Game {
   game
 }
 
-// Brings these on in a match that's under way. A cleared drawing that the match isn't showing comes
+// Takes another tab's save as a substitution. A cleared drawing that the match isn't showing comes
 // on first, so that it's one undo away here too.
-pub fn Leftovers.bring_on(self, edit game: Game) {
+pub fn Leftovers.substitute_into(self, edit game: Game) {
   is_showing = @is_cleared and self == Leftovers { ..Leftovers(game.picture), is_cleared: true }
   if not is_showing { game.substitute(@picture()) }
   if @is_cleared { game.substitute(Picture {}) }

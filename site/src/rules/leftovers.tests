@@ -47,7 +47,7 @@ test "another tab's fresh mound is one step, or two if this tab wasn't showing w
   other.clear()
   for (piece, scores) in [(SetPiece.rose, "6"), (SetPiece.petal, "5 6")] {
     var game = Game(piece.picture())
-    Leftovers.from_game(other).bring_on(edit game)
+    Leftovers.from_game(other).substitute_into(edit game)
     expect game.picture == Picture {} and game.past[0] == piece.picture()
     expect game.past.map(picture => "{picture.tally.turns}").join(" ") == scores
   }

@@ -3,6 +3,7 @@ import browser
 import icons { Icon }
 import locale
 import ../art/trophy as art { paint_exhibit }
+import ../bring_on
 import ../cabinet
 import ../rules/trophy { Plaque, Trophy, engraved, longest_name, usual_name }
 import ../vault
@@ -39,7 +40,7 @@ pub view Niche(id: Str, plaque: Plaque?, on.shot: Trophy, ...li) {
         <Engraver id={id} name={@name} on.done={stop_renaming()}/>
       } else {
         if plaque is some(known) {
-          <button class="primary" on.click={cabinet.bring_on(id)}>
+          <button class="primary" on.click={bring_on.trophy(id)}>
             <Icon name={icons.arrow_left_right}/>"Bring it on"
           </button>
           <button
