@@ -5,6 +5,7 @@ import ./cabinet
 import ./commands
 import ./dialogs
 import ./play
+import ./saving
 import ./sound
 import ./vault
 import ./views/showcase { Showcase }
@@ -23,7 +24,7 @@ claim before play.bring_on(_, benched) {
 }
 
 // The same goes for a save that replaces another tab's drawing.
-claim before play.overwrite(_, benched) {
+claim before saving.overwrite(_, benched) {
   benched is not some(drawing) or cabinet.make_safe(drawing) returned true
 }
 
@@ -40,7 +41,7 @@ claim never uses Storage.set_file except [
 
 // Nor is there any other way to save the mound.
 claim never uses Storage.set except [
-  play.overwrite,
+  saving.overwrite,
   sound.toggle,
   vault.add,
   vault.rename,

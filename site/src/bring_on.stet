@@ -1,9 +1,9 @@
-// Bring it on: the mound's drawing goes on the bench, and a trophy from the cabinet takes its
-// place.
+// Bring it on: the mound's drawing goes on the bench, and a trophy takes its place.
 import ./cabinet { storage_trouble }
 import ./dialogs { clear_answer, warn }
 import ./play
 import ./rules/bench
+import ./saving
 
 pub action trophy(id: Text) {
   skip if running
@@ -26,6 +26,10 @@ fn bench_and_swap(id: Str) {
       return warn("The mound couldn't be put in the cabinet, so nothing came on. {storage_trouble}")
     }
 
-    if play.bring_on(drawing, benched) { return dialogs.close() }
+    if play.bring_on(drawing, benched) {
+      saving.save()
+      play.announce(:trophy_on)
+      return dialogs.close()
+    }
   }
 }

@@ -150,7 +150,7 @@ fn present(trophy: Trophy) {
   if not await vault.add(trophy, next_arrival(stored)) { return warn(refusal) }
   await show_change()
   say("“{trophy.name}” is in the cabinet. Ayekoo!")
-  play.celebrate_trophy()
+  play.announce(:trophy_in)
 }
 
 // This reads the drawings themselves, so a trophy that's damaged doesn't count as holding one.
