@@ -6,6 +6,9 @@ import ./point { Point, mound_radius }
 import ./rhythm { Rhythm }
 import ./turn { Dab, Turn }
 
+// These are for the prover alone.
+part game_specs, game_proofs
+
 pub const most_undos = 100
 
 // A rally ends when the bowl has stood idle for this long. Lingering in it never ends one.
@@ -265,231 +268,4 @@ fn Game.stop_play(edit self) {
   @is_extra_due = false
   @rhythm = Rhythm()
   @rally = 0
-}
-
-// From any point in a match, a turn of any length can be undone, bit for bit.
-// Each point of the path comes with the time that the hand lingers there. Only the prover uses
-// this.
-pub fn turn_undone(
-  start: Game,
-  dab: Dab,
-  at: Point,
-  made_ms: Size,
-  path: [(Point, Size)],
-  ms: Size,
-) -> Picture {
-  claim if start.pestle.hands.is_empty() { identical(result, start.picture) }
-
-  var game = start
-  game.press(1, at, dab, made_ms)
-  for (to, pause_ms) in path {
-    invariant if start.pestle.hands.is_empty() {
-      game.pestle.hands == [1] and is_remembered(start, game)
-    }
-
-    game.drag(1, to)
-    game.tick(pause_ms)
-  }
-
-  game.release(1)
-  game.tick(ms)
-  game.undo()
-  game.picture
-}
-
-pub type Event =
-  | press(id: Int, at: Point, dab: Dab, made_ms: Size)
-  | drag(id: Int, to: Point)
-  | release(id: Int)
-  | interrupt(id: Int)
-  | tick(ms: Size)
-  | ask
-  | undo
-  | redo
-  | clear
-  | substitute(Picture)
-
-// Once any hand has been interrupted, nothing brings the pestle down, short of starting another
-// turn. Only the prover uses this.
-pub fn dips_after_interruption(start: Game, hand: Int, events: [Event]) -> Bool {
-  claim if start.pestle.hands.has(hand) { not result }
-
-  var game = start
-  game.interrupt(hand)
-  for event in events {
-    invariant if start.pestle.hands.has(hand) { game.was_interrupted }
-
-    height = game.pestle.height
-    match event {
-      :press(id, at, dab, made_ms) => if game.press(id, at, dab, made_ms) { return false }
-      :drag(id, to) => game.drag(id, to)
-      :release(id) => game.release(id)
-      :interrupt(id) => game.interrupt(id)
-      :tick(ms) => if game.tick(ms) { return true }
-      :ask => game.ask()
-      :undo => game.undo()
-      :redo => game.redo()
-      :clear => game.clear()
-      :substitute(picture) => game.substitute(picture)
-    }
-
-    if game.pestle.height < height { return true }
-  }
-
-  false
-}
-
-// From any point in a match, and whatever follows, Yaw thumps no more often than he's asked to or
-// given a turn to answer. Only the prover uses this.
-pub fn thumps_in(start: Game, events: [Event]) -> Int {
-  claim result <= events.count(is_request) + owed(start)
-
-  var game = start, thumps = 0
-  for done, event in events {
-    invariant thumps + owed(game) <= events[..done].count(is_request) + owed(start)
-
-    match event {
-      :press(id, at, dab, made_ms) => game.press(id, at, dab, made_ms)
-      :drag(id, to) => game.drag(id, to)
-      :release(id) => game.release(id)
-      :interrupt(id) => game.interrupt(id)
-      :tick(ms) => if game.tick(ms) { thumps += 1 }
-      :ask => game.ask()
-      :undo => game.undo()
-      :redo => game.redo()
-      :clear => game.clear()
-      :substitute(picture) => game.substitute(picture)
-    }
-  }
-
-  thumps
-}
-
-spec fn is_request(event: Event) -> Bool { event is :ask | :press(_, _, _, _) }
-
-spec fn owed(game: Game) -> Int {
-  if game.pestle.is_due or game.folding_hand is not none { 1 } else { 0 }
-}
-
-// Whatever is done in a match, its score is one that a file may have, so long as the drawings that
-// come on have such scores. Only the prover uses this.
-pub fn score_after(first: Picture, events: [Event]) -> Tally {
-  claim if is_possible(first) and events.all(brings_possible) {
-    result.thumps <= result.turns + result.extras
-  }
-
-  var game = Game(first)
-  for event in events {
-    invariant if is_possible(first) and events.all(brings_possible) {
-      game.past.all(is_possible)
-        and game.undone.all(is_possible)
-        and spare_thumps(game.picture) >= if game.is_extra_due { 0 } else { owed(game) }
-    }
-
-    match event {
-      :press(id, at, dab, made_ms) => game.press(id, at, dab, made_ms)
-      :drag(id, to) => game.drag(id, to)
-      :release(id) => game.release(id)
-      :interrupt(id) => game.interrupt(id)
-      :tick(ms) => game.tick(ms)
-      :ask => game.ask()
-      :undo => game.undo()
-      :redo => game.redo()
-      :clear => game.clear()
-      :substitute(picture) => game.substitute(picture)
-    }
-  }
-
-  game.picture.tally
-}
-
-spec fn spare_thumps(picture: Picture) -> Int {
-  picture.tally.turns + picture.tally.extras - picture.tally.thumps
-}
-
-spec fn is_possible(picture: Picture) -> Bool { spare_thumps(picture) >= 0 }
-
-spec fn brings_possible(event: Event) -> Bool {
-  event is not :substitute(picture) or is_possible(picture)
-}
-
-// From any point in a match, one undo takes back an extra thump, bit for bit, whether or not it has
-// landed. Only the prover uses this.
-pub fn extra_undone(start: Game, pauses: [Size]) -> Picture {
-  claim identical(result, start.picture)
-
-  var game = start
-  if not game.ask() { return game.picture }
-  for ms in pauses {
-    invariant if game.is_extra_due {
-      identical(game.picture, start.picture) and identical(game.past, start.past)
-    } else {
-      not game.pestle.is_due and is_remembered(start, game)
-    }
-
-    game.tick(ms)
-  }
-
-  game.undo()
-  game.picture
-}
-
-// All that happens to the dough is that plain fufu opens at the very spot that the latest turn
-// left, as wide as that turn's helping makes it. The only figures to change are Yaw's and the
-// rally's.
-spec fn is_one_more(before: Game, after: Game) -> Bool {
-  latest = before.picture.turn else return false
-  extra = after.picture.turn else return false
-  [thump] = extra.steps else return false
-  [:spread(patch)] = thump.moves else return false
-  (tally, now) = (before.picture.tally, after.picture.tally)
-  patch.dye is none
-    and identical(patch.at, latest.hand)
-    and identical(patch.radius, 25.0 * latest.dab.helping.scale)
-    and identical(after.picture.dough, after_step(before.picture.dough, thump))
-    and extra.dab.helping == latest.dab.helping
-    and after.rally == before.rally + 1
-    and now.thumps == tally.thumps + 1
-    and now.best_rally == max(tally.best_rally, after.rally)
-    and now
-      == Tally { ..tally, thumps: now.thumps, best_rally: now.best_rally, extras: tally.extras + 1 }
-}
-
-spec fn has_same_pictures(before: Game, after: Game) -> Bool {
-  identical(after.picture, before.picture)
-    and identical(after.past, before.past)
-    and identical(after.undone, before.undone)
-}
-
-spec fn is_same_turn(before: Game, after: Game) -> Bool {
-  after.folding_hand == before.folding_hand
-    and after.pestle.is_due == before.pestle.is_due
-    and after.is_extra_due == before.is_extra_due
-    and after.was_interrupted == before.was_interrupted
-}
-
-spec fn has_only_left(id: Int, before: Game, after: Game) -> Bool {
-  every hand: Int {
-    after.pestle.hands.has(hand) == (before.pestle.hands.has(hand) and hand != id)
-  }
-}
-
-// It has no colour and no score, and has a layer ready for each dye.
-spec fn is_fresh_mound(picture: Picture) -> Bool {
-  picture.dough.layers.all(layer => layer.outlines.is_empty())
-    and picture.dough.layers.map(layer => layer.dye) == Dye.all
-    and picture.turn is none
-    and picture.tally
-      == Tally { turns: 0, thumps: 0, petals: 0, feathers: 0, roses: 0, best_rally: 0, extras: 0 }
-}
-
-// The picture has joined the past, which loses only its oldest picture, and only if it's full.
-spec fn is_remembered(before: Game, after: Game) -> Bool {
-  kept = if before.past.size < 100 { before.past[..] } else { before.past[1..] }
-  identical(after.past[..], kept + [before.picture])
-}
-
-spec fn is_one_back(later: Game, earlier: Game) -> Bool {
-  identical(later.past, earlier.past + [earlier.picture])
-    and identical(earlier.undone, later.undone + [later.picture])
 }
