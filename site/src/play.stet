@@ -32,7 +32,7 @@ pub var changes_played = 0
 const late_release_ms = 150.0
 var frames_to_sit_out = 0
 
-pub live has_drawing = @game.picture.tally.turns > 0
+pub live has_drawing = @game.picture.has_drawing()
 
 // This is only for the page's opening, since it can't be undone.
 pub fn resume(saved: Leftovers) { @game = saved.game() }

@@ -9,7 +9,7 @@ pub fn to_bench(game: Game) -> Leftovers? {
   claim (result is none) == (game.picture.tally.turns <= 0)
   claim result is not some(drawing) or drawing == Leftovers(game.picture)
 
-  if game.picture.tally.turns > 0 { Leftovers(game.picture) } else { none }
+  if game.picture.has_drawing() { Leftovers(game.picture) } else { none }
 }
 
 // What has to be in the cabinet before `game` is saved in place of `stored`. `shown` is the last
@@ -25,7 +25,7 @@ pub fn before_saving(game: Game, stored: Leftovers?, shown: Leftovers?) -> Lefto
     or (other.is_cleared and game.picture.tally.turns > 0)
 
   other = try stored
-  if other == shown or (other.is_cleared and game.picture.tally.turns > 0) { return none }
+  if other == shown or (other.is_cleared and game.picture.has_drawing()) { return none }
   to_bench(Game(other.picture()))
 }
 

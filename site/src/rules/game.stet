@@ -190,12 +190,12 @@ pub fn Game.can_undo(self) -> Bool {
 
 pub fn Game.can_redo(self) -> Bool { not @pestle.sees_hand() and not @undone.is_empty() }
 
-pub fn Game.can_clear(self) -> Bool { not @pestle.sees_hand() and @picture.tally.turns > 0 }
+pub fn Game.can_clear(self) -> Bool { not @pestle.sees_hand() and @picture.has_drawing() }
 
 // The drawing that a fresh mound replaced, until a turn is played on it.
 pub fn Game.cleared_drawing(self) -> read Picture? {
-  if @picture.tally.turns > 0 { return none }
-  @past.last_where(picture => picture.tally.turns > 0)
+  if @picture.has_drawing() { return none }
+  @past.last_where(picture => picture.has_drawing())
 }
 
 // While an extra thump is on its way, the latest thing to take back is the asking.

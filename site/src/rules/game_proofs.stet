@@ -31,6 +31,28 @@ pub fn turn_undone(
   game.picture
 }
 
+// From any point in a match, one undo takes back an extra thump, bit for bit, whether or not it has
+// landed.
+pub fn extra_undone(start: Game, pauses: [Size]) -> Picture {
+  claim identical(result, start.picture)
+
+  var game = start
+  if not game.ask() { return game.picture }
+  for ms in pauses {
+    invariant if game.is_extra_due {
+      identical(game.picture, start.picture) and identical(game.past, start.past)
+    } else {
+      not game.pestle.is_due and is_remembered(start, game)
+    }
+
+    game.tick(ms)
+  }
+
+  game.undo()
+  game.picture
+}
+
+// Everything that can be done in a match.
 pub type Event =
   | press(id: Int, at: Point, dab: Dab, made_ms: Size)
   | drag(id: Int, to: Point)
@@ -43,6 +65,25 @@ pub type Event =
   | clear
   | substitute(Picture)
 
+type Effect = began_turn | landed | neither
+
+fn Game.apply(edit self, event: Event) -> Effect {
+  match event {
+    :press(id, at, dab, made_ms) => if @press(id, at, dab, made_ms) { return :began_turn }
+    :drag(id, to) => @drag(id, to)
+    :release(id) => @release(id)
+    :interrupt(id) => @interrupt(id)
+    :tick(ms) => if @tick(ms) { return :landed }
+    :ask => @ask()
+    :undo => @undo()
+    :redo => @redo()
+    :clear => @clear()
+    :substitute(picture) => @substitute(picture)
+  }
+
+  :neither
+}
+
 // Once any hand has been interrupted, nothing brings the pestle down, short of starting another
 // turn.
 pub fn dips_after_interruption(start: Game, hand: Int, events: [Event]) -> Bool {
@@ -54,20 +95,9 @@ pub fn dips_after_interruption(start: Game, hand: Int, events: [Event]) -> Bool 
     invariant if start.pestle.hands.has(hand) { game.was_interrupted }
 
     height = game.pestle.height
-    match event {
-      :press(id, at, dab, made_ms) => if game.press(id, at, dab, made_ms) { return false }
-      :drag(id, to) => game.drag(id, to)
-      :release(id) => game.release(id)
-      :interrupt(id) => game.interrupt(id)
-      :tick(ms) => if game.tick(ms) { return true }
-      :ask => game.ask()
-      :undo => game.undo()
-      :redo => game.redo()
-      :clear => game.clear()
-      :substitute(picture) => game.substitute(picture)
-    }
-
-    if game.pestle.height < height { return true }
+    effect = game.apply(event)
+    if effect == :began_turn { return false }
+    if effect == :landed or game.pestle.height < height { return true }
   }
 
   false
@@ -82,18 +112,7 @@ pub fn thumps_in(start: Game, events: [Event]) -> Int {
   for done, event in events {
     invariant thumps + owed(game) <= events[..done].count(is_request) + owed(start)
 
-    match event {
-      :press(id, at, dab, made_ms) => game.press(id, at, dab, made_ms)
-      :drag(id, to) => game.drag(id, to)
-      :release(id) => game.release(id)
-      :interrupt(id) => game.interrupt(id)
-      :tick(ms) => if game.tick(ms) { thumps += 1 }
-      :ask => game.ask()
-      :undo => game.undo()
-      :redo => game.redo()
-      :clear => game.clear()
-      :substitute(picture) => game.substitute(picture)
-    }
+    if game.apply(event) == :landed { thumps += 1 }
   }
 
   thumps
@@ -120,18 +139,7 @@ pub fn score_after(first: Picture, events: [Event]) -> Tally {
         and spare_thumps(game.picture) >= if game.is_extra_due { 0 } else { owed(game) }
     }
 
-    match event {
-      :press(id, at, dab, made_ms) => game.press(id, at, dab, made_ms)
-      :drag(id, to) => game.drag(id, to)
-      :release(id) => game.release(id)
-      :interrupt(id) => game.interrupt(id)
-      :tick(ms) => game.tick(ms)
-      :ask => game.ask()
-      :undo => game.undo()
-      :redo => game.redo()
-      :clear => game.clear()
-      :substitute(picture) => game.substitute(picture)
-    }
+    _ = game.apply(event)
   }
 
   game.picture.tally
@@ -145,25 +153,4 @@ spec fn is_possible(picture: Picture) -> Bool { spare_thumps(picture) >= 0 }
 
 spec fn brings_possible(event: Event) -> Bool {
   event is not :substitute(picture) or is_possible(picture)
-}
-
-// From any point in a match, one undo takes back an extra thump, bit for bit, whether or not it has
-// landed.
-pub fn extra_undone(start: Game, pauses: [Size]) -> Picture {
-  claim identical(result, start.picture)
-
-  var game = start
-  if not game.ask() { return game.picture }
-  for ms in pauses {
-    invariant if game.is_extra_due {
-      identical(game.picture, start.picture) and identical(game.past, start.past)
-    } else {
-      not game.pestle.is_due and is_remembered(start, game)
-    }
-
-    game.tick(ms)
-  }
-
-  game.undo()
-  game.picture
 }

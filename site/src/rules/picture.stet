@@ -49,6 +49,9 @@ pub fn after_step(take dough: Dough, step: Step) -> Dough {
   kneaded(dough.after_all(step.moves))
 }
 
+// Even a turn of just water makes a drawing, so this goes by the score and not by the dough.
+pub fn Picture.has_drawing(self) -> Bool { @tally.turns > 0 }
+
 // Where the hand is, or last was.
 pub fn Picture.hand(self) -> Point? { @turn?.hand }
 
