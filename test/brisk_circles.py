@@ -2,16 +2,17 @@
 """A circle that's swept over twelve feathers is round, though the page can't keep up with it."""
 import math
 
-from chromium import open_match, wait_until
-from strokes import briskly, finger, mouse, on_screen, patiently, settled_dough
+from helpers.chromium import wait_until
+from helpers.match import open_match
+from helpers.strokes import briskly, finger, mouse, patiently
 
 
 def twelve_feathers(page):
     lanes = range(-250, 251, 100)
     paths = [[(-350, y), (350, y)] for y in lanes] + [[(x, -350), (x, 350)] for x in lanes]
     for turn, path in enumerate(paths, 1):
-        patiently(page, mouse(on_screen(page, path)))
-        wait_until("the pestle lands", lambda: page.score() == f"{turn} – {turn}")
+        patiently(page, mouse(page.on_screen(path)))
+        page.wait_for_score(f"{turn} – {turn}")
 
 
 def circle(count):
@@ -27,17 +28,16 @@ def saved_specks(page, turns):
 
 
 with open_match() as page:
-    page.call("Emulation.setDeviceMetricsOverride", width=1280, height=800, deviceScaleFactor=1,
-              mobile=False)
+    page.resize(1280, 800)
     twelve_feathers(page)
-    feathers, pixels = saved_specks(page, 12), settled_dough(page)
+    feathers, pixels = saved_specks(page, 12), page.settled_dough()
     assert len(feathers) > 30_000
     page.press("8")
     for hand, seconds, slowdown in [(finger, 1, 1), (mouse, 0.7, 1), (mouse, 3, 4)]:
-        events = hand(on_screen(page, circle(round(120 * seconds))))
+        events = hand(page.on_screen(circle(round(120 * seconds))))
         page.call("Emulation.setCPUThrottlingRate", rate=slowdown)
         briskly(page, events)
-        wait_until("the pestle lands", lambda: page.score() == "13 – 13")
+        page.wait_for_score("13 – 13")
         page.call("Emulation.setCPUThrottlingRate", rate=1)
 
         specks = saved_specks(page, 13)
@@ -49,4 +49,4 @@ with open_match() as page:
 
         page.click("Undo")
         page.press("Escape")
-        assert settled_dough(page) == pixels and saved_specks(page, 12) == feathers
+        assert page.settled_dough() == pixels and saved_specks(page, 12) == feathers

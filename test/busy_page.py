@@ -3,8 +3,8 @@
 import random
 import time
 
-from chromium import open_match, wait_until
-from strokes import briskly, finger, mouse, on_screen, patiently, settled_dough
+from helpers.match import open_match
+from helpers.strokes import briskly, finger, mouse, patiently
 
 # This stands in for a long fold on a slow machine, at the next event of each kind.
 SLOW_FOLD = """for (const [kind, ms] of [["pointermove", 300], ["pointerup", 700]]) {
@@ -25,8 +25,8 @@ def stall(page, ms):
 
 def drawing(page):
     """Gives the pixels of a first turn, and takes it back."""
-    wait_until("the pestle lands", lambda: page.score() == "1 – 1")
-    pixels = settled_dough(page)
+    page.wait_for_score("1 – 1")
+    pixels = page.settled_dough()
     page.click("Undo")
     page.press("Escape")
     return pixels
@@ -34,14 +34,13 @@ def drawing(page):
 
 random.seed(1)
 with open_match() as page:
-    page.call("Emulation.setDeviceMetricsOverride", width=1280, height=800, deviceScaleFactor=1,
-              mobile=False)
+    page.resize(1280, 800)
     page.press("8")
     for hand in [mouse, finger]:
         # The last of these is on the grass, so its turn begins wherever it slides in.
         for start in [(0, 0), (random.uniform(-400, 400), 300), (-610, -300)]:
             path = scribble(start)
-            events = hand(on_screen(page, path))
+            events = hand(page.on_screen(path))
             patiently(page, events)
             at_leisure = drawing(page)
 
@@ -54,16 +53,16 @@ with open_match() as page:
     # The hand goes back in while the page is still catching up with its last turn.
     for hand in [mouse, finger]:
         for _ in range(3):
-            turn = hand(on_screen(page, [(0, 0), (100, 0)]))
+            turn = hand(page.on_screen([(0, 0), (100, 0)]))
             patiently(page, turn[:1])
             page.evaluate(SLOW_FOLD)
             briskly(page, turn[1:])
             time.sleep(random.uniform(0.1, 0.8))
             patiently(page, turn[:1])
-            settled_dough(page)
+            page.settled_dough()
             assert page.score() == "2 – 0", f"the pestle came down over a {hand.__name__}"
             patiently(page, turn[2:])
-            wait_until("the pestle lands", lambda: page.score() == "2 – 1")
+            page.wait_for_score("2 – 1")
             page.click("Fresh mound")
 
     # Over plain http a browser doesn't say which moves it has merged, and a fold still works.

@@ -3,15 +3,13 @@
 import random
 import time
 
-from chromium import open_match, ring, wait_until
-from strokes import finger, mouse
+from helpers.chromium import wait_until
+from helpers.match import open_match
+from helpers.strokes import finger, mouse
 
 TOP_DIALOG = '[...document.querySelectorAll("dialog[open]")].at(-1)'
 
-STATE = """({
-  score: document.querySelector(".score b").textContent,
-  dialogs: document.querySelectorAll("dialog[open]").length,
-  trophies: document.querySelectorAll(".plaque").length,
+CONTROLS = """({
   words: document.querySelector("dialog [role=status]")?.textContent,
   chosen: [...document.querySelectorAll(":checked, [aria-pressed=true]")]
     .map(it => it.closest("label, button").textContent),
@@ -38,7 +36,7 @@ def uppermost(label):
 
 
 def dialogs(page):
-    return page.evaluate(STATE)["dialogs"]
+    return page.evaluate('document.querySelectorAll("dialog[open]").length')
 
 
 def go_through(page, labels):
@@ -94,7 +92,7 @@ def state_after(page, route, label, hand, across, gap=None, slip=0):
     if label == "Remove it":
         wait_until("it's removed", lambda: page.says("has been removed"))
     time.sleep(0.5)
-    state = page.evaluate(STATE)
+    state = page.score(), page.shelves(), dialogs(page), page.evaluate(CONTROLS)
     close_all(page)
     return state
 
@@ -102,9 +100,8 @@ def state_after(page, route, label, hand, across, gap=None, slip=0):
 random.seed(1)
 for hand, width, most_slip in [(mouse, 1280, 4), (finger, 390, 15)]:
     with open_match() as page:
-        page.call("Emulation.setDeviceMetricsOverride", width=width, height=800,
-                  deviceScaleFactor=1, mobile=hand is finger)
-        ring(page, 1)
+        page.resize(width, 800, is_phone=hand is finger)
+        page.ring(1)
         stock_cabinet(page)
         for route, label in CLOSERS:
             across, slip = random.uniform(0.1, 0.9), random.uniform(-most_slip, most_slip)
@@ -122,4 +119,4 @@ for hand, width, most_slip in [(mouse, 1280, 4), (finger, 390, 15)]:
             wait_until("the cabinet closes", lambda: dialogs(page) == 0)
             assert page.score() == "1 – 1"
             press(page, finger, spot, start + 1.3)
-            wait_until("the pestle lands", lambda: page.score() == "2 – 2")
+            page.wait_for_score("2 – 2")

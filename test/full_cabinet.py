@@ -5,18 +5,9 @@ A page test can only fill all of the browser's storage at once.
 """
 import time
 
-from chromium import HOLD_NEXT_TROPHY, open_match, ring, wait_until
-
-# While `full` has "mound" or "cabinet" in it, that kind of storage takes nothing.
-FILLABLE = """window.full = [];
-for (const [kind, store, write] of [["mound", Storage, "setItem"],
-                                    ["cabinet", IDBObjectStore, "put"]]) {
-  const real = store.prototype[write];
-  store.prototype[write] = function (...details) {
-    if (full.includes(kind)) throw new DOMException("", "QuotaExceededError");
-    return real.apply(this, details);
-  };
-}"""
+from helpers.bad_storage import holding_trophy, set_full
+from helpers.chromium import wait_until
+from helpers.match import open_match
 
 CANNOT_SAVE = "couldn't be saved"
 
@@ -27,33 +18,26 @@ def saved(page):
     return drawing["tally"]["thumps"], {patch["dye"] for patch in drawing["patches"]}
 
 
-def open_tab(page):
-    page.open_window(page.evaluate("location.href"))
-    wait_until("it's ready", lambda: page.shows("#mortar[width]"))
-    return page.session
-
-
-def shelves(page):
+def look_in_cabinet(page):
     page.click("Cabinet")
-    wait_until("they're listed", page.trophies)
+    wait_until("they're listed", page.shelves)
     time.sleep(0.5)
-    plaques = page.evaluate("""[...document.querySelectorAll(".plaque")]
-      .map(plaque => [...plaque.querySelectorAll("h3, b")].map(it => it.textContent).join(" "))""")
+    plaques = page.shelves()
     page.click("Play on")
     return plaques
 
 
 def part_tabs(page):
     """The first tab has a ring that it couldn't save, and the second has saved another."""
-    first, second = page.session, open_tab(page)
+    first, second = page.session, page.open_tab()
     page.session = first
-    page.evaluate(FILLABLE + "full = ['mound', 'cabinet']")
-    ring(page, 1)
+    set_full(page, ["mound", "cabinet"])
+    page.ring(1)
     wait_until("it says that it can't save", lambda: page.says(CANNOT_SAVE))
-    page.evaluate("full = []")
+    set_full(page, [])
     page.session = second
     page.press("5")
-    ring(page, 1)
+    page.ring(1)
     wait_until("the second tab saves", lambda: saved(page) == (1, {"kontomire"}))
     return first, second
 
@@ -61,33 +45,29 @@ def part_tabs(page):
 with open_match() as page:
     first, second = part_tabs(page)
     page.session = first
-    page.evaluate("full = ['cabinet']")
-    ring(page, 2)
+    set_full(page, ["cabinet"])
+    page.ring(2)
     time.sleep(2)
     assert page.score() == "2 – 2" and page.says(CANNOT_SAVE)
-    open_tab(page)
+    page.open_tab()
     assert page.score() == "1 – 1" and saved(page) == (1, {"kontomire"})
     page.call("Page.close")
 
     page.session = first
-    page.evaluate("full = []")
-    ring(page, 3)
+    set_full(page, [])
+    page.ring(3)
     wait_until("the first tab saves", lambda: not page.says(CANNOT_SAVE))
     page.call("Page.reload")
-    wait_until("the three rings are back", lambda: page.score() == "3 – 3")
-    assert saved(page) == (3, {"sobolo"}) and shelves(page) == ["Left on the bench 1 – 1"]
+    page.wait_for_score("3 – 3")
+    assert saved(page) == (3, {"sobolo"}) and look_in_cabinet(page) == ["Left on the bench 1 – 1"]
 
 # The second tab saves again while its drawing is being benched, and both drawings are kept.
 with open_match() as page:
     first, second = part_tabs(page)
     page.session = first
-    page.evaluate(HOLD_NEXT_TROPHY)
-    ring(page, 2)
-    wait_until("the ring is being benched", lambda: page.evaluate("window.isBenching"))
-    page.session = second
-    ring(page, 2)
-    wait_until("the second tab saves again", lambda: saved(page) == (2, {"kontomire"}))
-    page.session = first
-    page.evaluate("window.mayFinish = true")
+    with holding_trophy(page, cause=lambda: page.ring(2)):
+        page.session = second
+        page.ring(2)
+        wait_until("the second tab saves again", lambda: saved(page) == (2, {"kontomire"}))
     wait_until("the first tab saves", lambda: saved(page) == (2, {"sobolo"}))
-    assert shelves(page) == ["Left on the bench 2 – 2", "Left on the bench 1 – 1"]
+    assert look_in_cabinet(page) == ["Left on the bench 2 – 2", "Left on the bench 1 – 1"]

@@ -6,27 +6,12 @@ A page test always runs a frame just before a press, so it can't make one late.
 import random
 import time
 
-from chromium import open_match, wait_until
+from helpers.match import open_match
+from helpers.strokes import finger, mouse, patiently
 
 
-def middle(page):
-    box = page.evaluate('document.querySelector("#bowl").getBoundingClientRect().toJSON()')
-    return {"x": box["x"] + box["width"] / 2, "y": box["y"] + box["height"] / 2}
-
-
-def key(page, made_at):
-    page.press(" ", timestamp=made_at)
-
-
-def mouse(page, made_at):
-    for kind in ["mousePressed", "mouseReleased"]:
-        page.call("Input.dispatchMouseEvent", type=kind, button="left", timestamp=made_at,
-                  **middle(page))
-
-
-def finger(page, made_at):
-    for kind, points in [("touchStart", [middle(page)]), ("touchEnd", [])]:
-        page.call("Input.dispatchTouchEvent", type=kind, touchPoints=points, timestamp=made_at)
+def space_bar(_spots):
+    return [("Input.dispatchKeyEvent", {"type": kind, "key": " "}) for kind in ["keyDown", "keyUp"]]
 
 
 def grows_rose(hand, gaps):
@@ -35,13 +20,13 @@ def grows_rose(hand, gaps):
         for turn, gap in enumerate([0] + gaps, 1):
             made_at += gap
             time.sleep(gap + random.uniform(0, 1))
-            hand(page, made_at)
-            wait_until("the pestle lands", lambda: page.says(f"{turn} – {turn}"))
+            patiently(page, hand(page.on_screen([(0, 0)])), timestamp=made_at)
+            page.wait_for_score(f"{turn} – {turn}")
         return page.says("1 rose")
 
 
 random.seed(1)
-for hand in [key, mouse, finger]:
+for hand in [space_bar, mouse, finger]:
     # A beat may waver by 30%, so these are just inside that and just outside it.
     for waver, is_steady in [(0.25, True), (0.35, False)]:
         beat = random.uniform(0.3, 1.0)

@@ -2,14 +2,15 @@
 """One more, Yaw with a real keyboard's events, on a drawing near the limit on points."""
 import time
 
-from chromium import button, open_match, wait_until, wavy_bands
+from helpers.chromium import button, wait_until
+from helpers.match import open_match, wavy_bands
 
 
 def comes_to(page, score):
     """Waits for a score, and then long enough for a thump too many to land."""
-    wait_until(f"the score is {score}", lambda: page.says(score))
+    page.wait_for_score(score)
     time.sleep(0.6)
-    assert page.says(score), f"the score didn't stay at {score}"
+    assert page.score() == score, f"the score didn't stay at {score}"
 
 
 def hold(page, key, **details):
@@ -22,8 +23,9 @@ def hold(page, key, **details):
 with open_match() as page:
     page.keep(wavy_bands(0))
     page.call("Page.reload")
-    wait_until("the drawing is back", lambda: page.says("90 – 90") and page.shows("#mortar[width]"))
-    page.evaluate('document.querySelector("#bowl").focus()')
+    page.wait_for_score("90 – 90")
+    page.wait_until_ready()
+    page.focus_mortar()
     page.press(" ")
     comes_to(page, "91 – 91")
 

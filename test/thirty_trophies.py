@@ -1,19 +1,19 @@
 #!/usr/bin/env python3
-"""Case 8: thirty drawings near the limit on points, on a phone, in real time."""
+"""Thirty drawings near the limit on points fit in a phone's cabinet, and don't slow the page."""
 import json
 import sys
 import time
 
-from chromium import button, open_match, wait_until, wavy_bands
+from helpers.chromium import button, wait_until
+from helpers.match import PAINTED_MORTAR, open_match, wavy_bands
 
-DOUGH = 'document.querySelector("#dough").toDataURL()'
 NEXT_FRAME = "new Promise(requestAnimationFrame)"
 
 # This is the page's own time, from the start of a visit until its mortar has been painted.
-NOTE_WHEN_READY = """(function look() {
-  if (document.querySelector("#mortar[width]")) window.readyAt = performance.now();
+NOTE_WHEN_READY = f"""(function look() {{
+  if (document.querySelector("{PAINTED_MORTAR}")) window.readyAt = performance.now();
   else requestAnimationFrame(look);
-})()"""
+}})()"""
 
 # Gives the milliseconds until all thirty are listed, and until the last has its picture.
 TIME_CABINET = f"""(async () => {{
@@ -51,11 +51,10 @@ def open_file(page, name, contents):
 with open_match() as page:
     page.call("Page.enable")
     page.call("Page.addScriptToEvaluateOnNewDocument", source=NOTE_WHEN_READY)
-    page.call("Emulation.setDeviceMetricsOverride", width=390, height=800, deviceScaleFactor=1,
-              mobile=True)
+    page.resize(390, 800, is_phone=True)
     page.keep(wavy_bands(0))
     ready_with_none = visit(page)
-    oldest = page.evaluate(DOUGH)
+    oldest = page.dough()
     page.press("t")
     page.click("Put it in the cabinet")
     wait_until("the first is in", lambda: page.says("is in the cabinet"))
@@ -64,7 +63,7 @@ with open_match() as page:
     for number in range(1, 30):
         open_file(page, f"No. {number}", wavy_bands(number))
     page.click("Bring it on")
-    wait_until("the latest comes on", lambda: page.evaluate(DOUGH) != oldest)
+    wait_until("the latest comes on", lambda: page.dough() != oldest)
 
     later = round(visit(page) - ready_with_none)
     assert page.evaluate(f"{button('Undo')}.getBoundingClientRect().bottom") <= 800
@@ -75,15 +74,16 @@ with open_match() as page:
     if "--timed" in sys.argv:
         assert later <= 1000 and listed <= 1000 and pictured <= 5000
 
-    assert page.trophies() == [f"No. {n}" for n in range(29, 0, -1)] + ["Your Turn, My Turn"]
+    names = [f"No. {n}" for n in range(29, 0, -1)] + ["Your Turn, My Turn"]
+    assert page.shelves() == [f"{name} 90 – 90" for name in names]
     assert page.evaluate("""[...document.querySelectorAll("html, dialog, #shelves")]
       .every(box => box.scrollWidth <= box.clientWidth)""")
 
     visit(page)
     page.press("c")
-    wait_until("they're listed", lambda: len(page.trophies()) == 30)
+    wait_until("they're listed", lambda: len(page.shelves()) == 30)
     page.press("Tab", windowsVirtualKeyCode=9)
     page.press("End", windowsVirtualKeyCode=35)
     time.sleep(0.2)
     page.press("Enter", windowsVirtualKeyCode=13, text="\r")
-    wait_until("the oldest looks as it did", lambda: page.evaluate(DOUGH) == oldest)
+    wait_until("the oldest looks as it did", lambda: page.dough() == oldest)

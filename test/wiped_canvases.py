@@ -2,7 +2,8 @@
 """The page repaints its canvases when they're wiped, as they are if a browser's graphics restart."""
 import time
 
-from chromium import open_match, wait_until
+from helpers.chromium import wait_until
+from helpers.match import open_match
 
 CANVASES = '[...document.querySelectorAll("canvas")]'
 PIXELS = f"{CANVASES}.map(canvas => canvas.toDataURL())"
@@ -27,8 +28,7 @@ def survives_wipe(page):
 
 
 with open_match() as page:
-    page.press(" ")
-    wait_until("the pestle lands", lambda: page.says("1 – 1"))
+    page.ring(1)
     page.press("t")
     wait_until("the trophy is presented", lambda: page.shows("#trophy"))
     survives_wipe(page)

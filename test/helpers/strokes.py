@@ -1,13 +1,5 @@
-"""Moves a mouse or a finger over the mortar in real time. Places are in the dough's own units."""
+"""The events of a mouse or a finger that follows a path on the screen, in real time."""
 import time
-
-DOUGH = 'document.querySelector("#dough").toDataURL()'
-
-
-def on_screen(page, path):
-    box = page.evaluate('document.querySelector("#bowl").getBoundingClientRect().toJSON()')
-    return [{"x": box["x"] + (x / 1260 + 0.5) * box["width"],
-             "y": box["y"] + (y / 1260 + 0.5) * box["height"]} for x, y in path]
 
 
 def mouse(spots):
@@ -22,10 +14,10 @@ def finger(spots):
             for kind, points in zip(kinds, [[spot] for spot in spots] + [[]])]
 
 
-def patiently(page, events):
+def patiently(page, events, **shared):
     """Waits for the page to hear each event before making the next."""
     for method, details in events:
-        page.call(method, **details)
+        page.call(method, **details, **shared)
 
 
 def briskly(page, events):
@@ -34,13 +26,3 @@ def briskly(page, events):
     for i, (method, details) in enumerate(events):
         time.sleep(max(start + i / 120 - time.monotonic(), 0))
         page.send(method, **details)
-
-
-def settled_dough(page):
-    """The dough's pixels, once a thump has had time to finish spreading."""
-    page.evaluate("""(async () => {
-      const frame = () => new Promise(requestAnimationFrame), start = await frame();
-      while (await frame() < start + 400);
-      await frame();
-    })()""")
-    return page.evaluate(DOUGH)
